@@ -1,0 +1,61 @@
+// These tests run the real main on a fake terminal. Time is simulated, so waiting takes no time.
+//
+// A test that needs its keys or its signal to arrive begins with `run_as_written`, since without
+// them the program would rightly keep running.
+import sockets { FakeSignals }
+import system { FakeDisk, FakeEnv, FakeLog, FakeStdin, FakeStdout }
+import unix { FakeTerminal }
+import ./sample
+
+const quit = "\x11"
+
+fn disk_with_sample() -> FakeDisk {
+  var disk = FakeDisk.new()
+  for (name, bytes) in sample.files { disk.files["sample/{name}"] = copy bytes }
+  disk
+}
+
+with Env = FakeEnv { vars: Map(), arguments: ["sample"] },
+  Fs, Disk = disk_with_sample(),
+  Log = FakeLog.new(),
+  Signals = FakeSignals.new(),
+  Stdin = FakeStdin { input: [], stays_open: true },
+  Stdout, Console = FakeStdout.new(),
+  Terminal = FakeTerminal.new()
+
+test "Ctrl-Q quits, and the terminal is put back" {
+  run_as_written()
+  Stdin.after(1s, quit)
+  expect main() == 0 and Terminal.mode is :normal
+}
+
+test "Ctrl-C isn't a success" {
+  run_as_written()
+  Stdin.after(1s, "\x03")
+  expect main() == 130
+}
+
+test "the terminal is put back after SIGTERM" {
+  run_as_written()
+  Signals.after(1s, :term)
+  _ = main()
+  expect Terminal.mode is :normal and Signals.exit_signal == :term
+}
+
+test "it says so if there's no terminal" {
+  Terminal.attached = false
+  expect main() == 1 and Log.lines.any(line => line.contains("can't use the terminal"))
+}
+
+test "a mistake in the classification is reported with its file and line" {
+  run_as_written()
+  Fs.files["sample/codes.csv"] = copy "code,parent,title\n1,2,Pilots\n".bytes
+  expect main() == 1 and Log.lines == ["occufind: codes.csv, line 2: there's no code 2"]
+}
+
+test "every file has to be there" {
+  run_as_written()
+  (name, _) = sample.files[each(0..sample.files.size)]
+  _ = Fs.files.swap_remove("sample/{name}")
+  expect main() == 1 and Log.lines.any(line => line.contains("{name}\": no such file"))
+}

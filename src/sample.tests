@@ -1,0 +1,13 @@
+// The sample classification, for other tests to use.
+import ./classification { Classification }
+
+pub const files = embed "../sample/"
+
+pub fn load() -> Classification {
+  classification.load(wanted => {
+    (_, bytes) = files.first_where(((name, _)) => name == wanted) else panic("no {wanted}")
+    bytes.utf8_lossy()
+  }) catch e {
+    panic("{e}")
+  }
+}

@@ -1,0 +1,51 @@
+// Reads one of a classification's CSV files, and says where a mistake in it is.
+import csv
+import unicode
+
+pub data Mistake { file: Text, line: Int, message: Text }
+
+pub type Row { file: Text, line: Int, cells: Map<Text, Text> }
+
+// Returns the rows that aren't blank. The header has to name each of `columns`, in any order.
+pub fn rows(file: Str, text: Str, columns: [Str]) -> List<Row> {
+  read_rows(file, text, columns) catch csv.ParseError(e) {
+    fail Mistake { file, line: e.line, message: "{e.kind.message()}" }
+  }
+}
+
+fn read_rows(file: Str, text: Str, columns: [Str]) -> List<Row> {
+  var reader = csv.named_reader(text, ',')
+  reader.rename_columns(name => unicode.name_key(name))
+  for column in columns {
+    if not reader.names.any(name => name == column) {
+      fail Mistake { file, line: 1, message: "there's no column called {column}" }
+    }
+  }
+
+  var found = List<Row>()
+  while reader.next() {
+    var cells = Map<Text, Text>()
+    for column in columns {
+      cell = reader.get(column) else panic("the header has this column")
+      cells[column] = unicode.words(cell).join(" ")
+    }
+
+    if cells.any((_, cell) => not cell.is_empty()) {
+      found.push(Row { file, line: reader.line, cells })
+    }
+  }
+
+  found
+}
+
+// Returns the cell on one line, with single spaces, or none if it's blank.
+pub fn Row.optional(self, column: Str) -> Text? {
+  cell = @cells.get(column) else panic("only the columns that were asked for are read")
+  if cell.is_empty() { none } else { cell }
+}
+
+pub fn Row.required(self, column: Str) -> Text {
+  @optional(column) else fail @mistake("the {column} column is blank")
+}
+
+pub fn Row.mistake(self, message: Str) -> Mistake { Mistake { file: @file, line: @line, message } }

@@ -1,0 +1,81 @@
+// The tree of occupation codes.
+import ./sheet { Row }
+
+// A position in a Tree's list of categories.
+pub type Id = Size
+
+// The category above the classification's top groups. It has no code.
+pub const root: Id = 0
+
+pub data Category { code: Text, title: Text, parent: Id, children: List<Id> = [] }
+
+pub type Tree { pub readonly categories: List<Category>, ids: Map<Text, Id> }
+  claim @categories.size > 0
+  // A parent comes before its children, so every way up ends at the root.
+  claim every id in 1..@categories.size { @categories[id].parent < id }
+
+// Reads codes.csv, whose rows may be in any order.
+pub fn parse(text: Str) -> Tree {
+  rows = sheet.rows("codes.csv", text, ["code", "parent", "title"])
+  if rows.is_empty() {
+    fail sheet.Mistake { file: "codes.csv", line: 1, message: "it has no codes" }
+  }
+
+  rows_below = group_by_parent(rows)
+
+  top = Category { code: "", title: "All occupations", parent: root }
+  var tree = Tree { categories: [top], ids: Map() }, parent = root
+  while parent < tree.categories.size {
+    if rows_below.get(tree.categories[parent].code) is some(children) {
+      for row in children {
+        tree.add(row.required("code"), row.required("title"), parent)
+      }
+    }
+
+    parent += 1
+  }
+
+  for row in rows {
+    code = row.required("code")
+    if tree.find(code) is none {
+      fail row.mistake("the parents of {code} go round in a circle")
+    }
+  }
+
+  tree
+}
+
+// The top groups are under the root's code, which is empty.
+fn group_by_parent(rows: [Row]) -> Map<Text, List<Row>> {
+  var codes = Set<Text>()
+  for row in rows {
+    code = row.required("code")
+    if not codes.add(code) { fail row.mistake("the code {code} is listed twice") }
+  }
+
+  var groups = Map<Text, List<Row>>()
+  for row in rows {
+    parent = row.optional("parent")
+    if parent is some(code) and not codes.has(code) { fail row.mistake("there's no code {code}") }
+    groups.get_or_insert(parent else "", []).push(row)
+  }
+
+  groups
+}
+
+fn Tree.add(edit self, code: Str, title: Str, parent: Id) {
+  require parent < @categories.size
+
+  id = @categories.size
+  @categories.push(Category { code, title, parent })
+  @categories[parent].children.push(id)
+  @ids[code] = id
+}
+
+pub fn Tree.find(self, code: Str) -> Id? { @ids.get(code) }
+
+// Returns the code and its title, as in "6222 River and lake fishers".
+pub fn Tree.name(self, id: Id) -> Text {
+  category = @categories[id]
+  if id == root { category.title } else { "{category.code} {category.title}" }
+}

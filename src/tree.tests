@@ -1,0 +1,25 @@
+import ./sheet { Mistake }
+
+fn tree_of(rows: Str) -> Tree { parse("code,parent,title\n{rows}") }
+
+fn mistake(line: Int, message: Str) -> Mistake { Mistake { file: "codes.csv", line, message } }
+
+fn Tree.names_below(self, id: Id) -> List<Text> {
+  @categories[id].children.map(child => @name(child))
+}
+
+test "a child can come before its parent, and keeps its place among its siblings" {
+  tree = tree_of("062,06,Nets\n06,,Fishing\n061,06,Lines\n9,,Labor\n")
+  expect tree.names_below(root) == ["06 Fishing", "9 Labor"]
+  expect tree.find("06") is some(id) and tree.names_below(id) == ["062 Nets", "061 Lines"]
+  expect tree.find("6") is none and tree.find("") is none
+}
+
+test "codes that don't make a tree are refused" {
+  expect tree_of("") fails mistake(1, "it has no codes")
+  expect tree_of("1,,A\n1,,B\n") fails mistake(3, "the code 1 is listed twice")
+  expect tree_of("1,,A\n2,7,B\n") fails mistake(3, "there's no code 7")
+  expect tree_of("1,1,A\n") fails mistake(2, "the parents of 1 go round in a circle")
+  expect tree_of("1,,A\n2,3,B\n3,2,C\n") fails mistake(3, "the parents of 2 go round in a circle")
+  expect tree_of("1,,\n") fails mistake(2, "the title column is blank")
+}
