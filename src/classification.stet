@@ -1,9 +1,20 @@
 // All that the finder knows, as it's read from a folder of CSV files.
+import ./index { Index }
+import ./sheet
 import ./tree { Tree }
+import ./words
 
-pub data Classification { tree: Tree }
+pub data Classification { tree: Tree, index: Index }
 
 // `read_file` returns the text of the file that has a name.
 pub fn load<E>(read_file: fn(Str) -> Text fails E) -> Classification {
-  Classification { tree: tree.parse(read_file("codes.csv")) }
+  codes = tree.parse(read_file("codes.csv"))
+  fillers = parse_fillers(read_file("fillers.csv"))
+  Classification { tree: codes, index: index.parse(read_file("index.csv"), codes, fillers) }
+}
+
+fn parse_fillers(text: Str) -> Set<Text> {
+  Set.of(
+    sheet.rows("fillers.csv", text, ["word"]).flat_map(row => words.split(row.required("word")))
+  )
 }

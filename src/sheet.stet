@@ -1,6 +1,7 @@
 // Reads one of a classification's CSV files, and says where a mistake in it is.
 import csv
 import unicode
+import ./words { Phrase }
 
 pub data Mistake { file: Text, line: Int, message: Text }
 
@@ -46,6 +47,11 @@ pub fn Row.optional(self, column: Str) -> Text? {
 
 pub fn Row.required(self, column: Str) -> Text {
   @optional(column) else fail @mistake("the {column} column is blank")
+}
+
+pub fn Row.phrase(self, column: Str, fillers: Set<Text>) -> Phrase {
+  text = @required(column)
+  Phrase.parse(text, fillers) else fail @mistake("\"{text}\" has no words to look for")
 }
 
 pub fn Row.mistake(self, message: Str) -> Mistake { Mistake { file: @file, line: @line, message } }

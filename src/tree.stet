@@ -74,6 +74,12 @@ fn Tree.add(edit self, code: Str, title: Str, parent: Id) {
 
 pub fn Tree.find(self, code: Str) -> Id? { @ids.get(code) }
 
+// Returns the category whose code is in a cell of another file.
+pub fn Tree.named_in(self, row: Row, column: Str) -> Id {
+  code = row.required(column)
+  @find(code) else fail row.mistake("there's no code {code}")
+}
+
 // Returns the code and its title, as in "6222 River and lake fishers".
 pub fn Tree.name(self, id: Id) -> Text {
   category = @categories[id]

@@ -1,0 +1,44 @@
+// The index of phrases, and the codes that some words find in it.
+import ./sheet
+import ./tree { Id, Tree }
+import ./words { Phrase }
+
+type Entry { phrase: Phrase, code: Id }
+
+pub type Index { entries: List<Entry> }
+
+// A code that was found by `phrase`, with how many of that phrase's words were and weren't heard.
+pub data Match { code: Id, phrase: Text, heard: Size, missing: Size }
+
+// Reads index.csv. The title of each code that has no narrower ones is a phrase too.
+pub fn parse(text: Str, codes: Tree, fillers: Set<Text>) -> Index {
+  var entries = sheet.rows("index.csv", text, ["phrase", "code"])
+    .map(row => Entry { phrase: row.phrase("phrase", fillers), code: codes.named_in(row, "code") })
+
+  for code, category in codes.categories {
+    if category.children.is_empty() and Phrase.parse(category.title, fillers) is some(phrase) {
+      entries.push(Entry { phrase, code })
+    }
+  }
+
+  Index { entries }
+}
+
+// Finds each phrase that was heard whole, and each that has as many of the words as any other.
+// Returns a code once, with its best phrase. Whole phrases come first, and then longer ones.
+pub fn Index.find(self, heard: [Text]) -> List<Match> {
+  var matches = @entries.filter_map(entry => entry.compare(heard))
+  most_heard = matches.map(found => found.heard).max() else return []
+  matches.retain(found => found.missing == 0 or found.heard == most_heard)
+  matches.sort_by(found => (found.missing, -found.heard))
+
+  var seen = Set<Id>()
+  matches.retain(found => seen.add(found.code))
+  matches
+}
+
+fn Entry.compare(self, heard: [Text]) -> Match? {
+  count = @phrase.count_heard(heard)
+  if count == 0 { return none }
+  Match { code: @code, phrase: @phrase.text, heard: count, missing: @phrase.count_missing(heard) }
+}

@@ -1,0 +1,39 @@
+import ./sheet { Mistake }
+
+fn index_of(rows: Str) -> (Index, Tree) {
+  codes = tree.parse("code,parent,title\n1,,Crews\n11,1,Deckhands\n12,1,Captains\n13,1,Aviators\n")
+  (parse("phrase,code\n{rows}", codes, Set.of([Text("of")])), codes)
+}
+
+// Returns each code that the words find, with the phrase that found it.
+fn found(typed: Str) -> List<Text> {
+  (index, codes) = index_of("pilot,13\npilot,12\npilot of boat,12\nboat deck hand,11\n")
+  index.find(words.split(typed)).map(each => "{codes.categories[each.code].code} {each.phrase}")
+}
+
+test "a longer phrase comes first, and a tie stays in the index's order" {
+  expect found("boat pilot") == ["12 pilot of boat", "13 pilot"]
+  expect found("pilot") == ["13 pilot", "12 pilot"]
+}
+
+test "part of a phrase is enough, unless another phrase has more of the words" {
+  expect found("boat") == ["12 pilot of boat", "11 boat deck hand"]
+  expect found("boat hand") == ["11 boat deck hand"]
+  expect found("deck hand, pilot") == ["13 pilot", "12 pilot", "11 boat deck hand"]
+}
+
+test "a filler or an unknown word finds nothing" { expect found(each("of", "weaver", "")) == [] }
+
+test "a title finds its code, unless that's a group" {
+  expect found("captains") == ["12 Captains"] and found("crews") == []
+}
+
+test "an entry needs words and a code" {
+  expect index_of("pilot,14\n") fails Mistake {
+    file: "index.csv",
+    line: 2,
+    message: "there's no code 14",
+  }
+
+  expect index_of("of,12\n") fails Mistake { message: "\"of\" has no words to look for", .. }
+}

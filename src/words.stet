@@ -1,0 +1,51 @@
+// Words as the finder compares them, without case, accents or punctuation.
+import text_search
+import unicode
+
+// One word of a phrase. A stem, written as "fish*", stands for any word that begins with it.
+type Term { letters: Text, is_stem: Bool }
+
+// Some words to look for, in any order. `text` is how the classification wrote them.
+pub type Phrase { pub readonly text: Text, terms: List<Term> } where terms.size > 0
+
+fn is_in_word(char: Char) -> Bool {
+  unicode.is_letter(char)
+    or unicode.is_digit(char)
+    or unicode.category(char) is :nonspacing_mark | :spacing_mark
+}
+
+pub fn split(text: Str) -> List<Text> {
+  folded = text_search.fold(text)
+  unicode
+    .split_where(folded, char => not is_in_word(char))
+    .filter(word => not word.is_empty())
+    .map(word => Text(word))
+}
+
+// Returns none if the text has no words but fillers, such as "of" and "the".
+pub fn Phrase.parse(text: Str, fillers: Set<Text>) -> Phrase? {
+  var terms = List<Term>()
+  pieces = text.split('*').list()
+  for piece_index, piece in pieces {
+    piece_words = split(piece)
+    for word_index, word in piece_words {
+      is_stem = piece_index < pieces.size - 1 and word_index == piece_words.size - 1
+      if is_stem or not fillers.has(word) { terms.push_unique(Term { letters: word, is_stem }) }
+    }
+  }
+
+  if terms.is_empty() { return none }
+  Phrase { text, terms }
+}
+
+fn Term.is_among(self, heard: [Text]) -> Bool {
+  heard.any(word => if @is_stem { word.starts_with(@letters) } else { word == @letters })
+}
+
+pub fn Phrase.count_heard(self, heard: [Text]) -> Size {
+  @terms.count(term => term.is_among(heard))
+}
+
+pub fn Phrase.count_missing(self, heard: [Text]) -> Size {
+  @terms.count(term => not term.is_among(heard))
+}
