@@ -1,17 +1,41 @@
-// What the screen shows, and what each key does.
+// Which screen is shown, and the screens other than the list of candidates.
 import extra/term_ui as ui
+import extra/tui { Style }
 import ./app { App }
+import ./browser_view
 import ./classification { Classification }
-import ./tree
 
+// This runs again after every key, so it changes the state only inside a handler.
 pub fn show(edit state: App, book: Classification) {
-  groups = book.tree.categories[tree.root].children
-  ui.panel(book.tree.name(tree.root), () => {
-    state.selected = ui.list("groups", groups.size, state.selected, row => {
-      ui.label(book.tree.name(groups[row]))
-    })
-  })
+  ui.label(" Occupation Code Finder", style: Style { reverse: true })
+  if state.browser is none or state.is_rewording {
+    words_screen(edit state, book)
+  } else {
+    browser_screen(edit state, book)
+  }
 
   if ui.is_pressed(:char('q'), mods: :ctrl, help: "quit") { ui.quit() }
   ui.key_help()
+}
+
+fn words_screen(edit state: App, book: Classification) {
+  ui.column(height: :fill, gap: 1, padding: (1, 1), () => {
+    ui.panel(if state.is_rewording { "Try other words" } else { "What work do they do?" }, () => {
+      if ui.text_input("words", edit state.draft) { state.submit_words(book) }
+    })
+
+    if state.browser is some(current) {
+      ui.text("The record will keep the first words: {current.inquiry.original_words}")
+    } else {
+      ui.text("Type the person's own words, and press Enter.")
+    }
+  })
+
+  if state.is_rewording and ui.is_pressed(:escape, help: "back") { state.is_rewording = false }
+}
+
+fn browser_screen(edit state: App, book: Classification) {
+  if edit state.browser is some(current) { browser_view.show(edit current, book) }
+  if ui.is_pressed(:char('e'), help: "edit words") { state.start_rewording() }
+  if ui.is_pressed(:char('n'), help: "next person") { state.start_next_person() }
 }

@@ -1,11 +1,74 @@
 // A Session runs the view with no terminal.
 import ./sample
 
-test "the screen lists the top groups" {
-  book = sample.load()
-  var state = App {}, session = ui.Session.new((80, 24))
-  session.send_keys("\x1b[B")
-  frame = session.render((edit provider) => with ui.View = edit provider { show(edit state, book) })
-  expect frame.text().contains("3 Technicians")
-  expect ui.highlighted_text(frame).trim() == "5 Service and sales workers"
+const down = "\x1b[B"
+const escape = "\x1b"
+const clear_line = "\x15"
+
+type Visit { book: Classification, session: ui.Session, state: App = App {} }
+
+fn Visit.new(size: (Int, Int) = (80, 24)) -> Visit {
+  Visit { book: sample.load(), session: ui.Session.new(size) }
+}
+
+// Types the keys, and returns the screen that follows.
+fn Visit.press(edit self, keys: Str) -> tui.Frame {
+  @session.send_keys(keys, uses_alt: false)
+  @session.render((edit provider) => with ui.View = edit provider { show(edit @state, @book) })
+}
+
+fn frame_after(keys: Str) -> tui.Frame {
+  var visit = Visit.new()
+  visit.press(keys)
+}
+
+fn screen_after(keys: Str) -> Text { frame_after(keys).text() }
+
+// Returns the last row that's highlighted, since the title bar is too.
+fn selection_after(keys: Str) -> Text {
+  ui.highlighted_text(frame_after(keys)).lines().last() else panic("nothing is highlighted")
+}
+
+test "the words find candidates, and each says which phrase found it" {
+  screen = screen_after("He catches fish\r")
+  expect screen.contains("Heard: He catches fish") and screen.contains("2 candidates")
+  expect screen.contains(`6222 River and lake fishers  "catch* fish"`)
+  expect screen_after("cocoa\r").contains(`6112 Tree crop growers  part of "grow* cocoa"`)
+  expect selection_after("He catches fish\r{down}").contains("6340")
+}
+
+test "it says when nothing was found" {
+  expect screen_after("astronaut\r").contains("Nothing in the index")
+}
+
+test "blank words start nothing" {
+  expect screen_after("  \r").contains("What work do they do?")
+}
+
+test "e edits the words, and Esc leaves them as they were" {
+  expect screen_after("pilot\re").contains("keep the first words: pilot")
+  expect selection_after("boatman\r{down}e{clear_line}fisher\r").contains("6222")
+  expect screen_after("pilot\re boat{escape}").lines()[1].trim() == "Heard: pilot"
+}
+
+test "n starts on the next person" {
+  screen = screen_after("pilot\rn")
+  expect screen.contains("What work do they do?") and not screen.contains("pilot")
+}
+
+test "no keys or clicks break the screen, whatever its size" (
+  columns: u8,
+  rows: u8,
+  choices: List<u8>,
+) {
+  var visit = Visit.new((Int(columns), Int(rows)))
+  _ = visit.press("fisher, boatman")
+  for choice in choices.first_items(40) {
+    events = visit.session.active_events()
+    visit.session.send_event(events[choice % events.size])
+    _ = visit.press("")
+    if visit.state.browser is some(current) {
+      expect current.inquiry.candidates.is_empty() or current.selected_code() is not none
+    }
+  }
 }
