@@ -1,17 +1,25 @@
 // The state of the interface, and what the interviewer can do to it.
 import unicode
 import ./classification { Classification }
-import ./inquiry { Inquiry }
+import ./inquiry { Inquiry, Record }
 import ./tree { Id }
 
 // A list of candidates, and where she is in it.
-pub data Browser { inquiry: Inquiry, selected: Size = 0 }
+pub data Browser {
+  inquiry: Inquiry,
+  selected: Size = 0,
+  // The record that she's being asked to confirm.
+  proposed: Record? = none,
+}
 
 pub data App {
   draft: Text = "",
   // This is none until the first words about a person have been entered.
   browser: Browser? = none,
   is_rewording: Bool = false,
+  // A record that's waiting for main to print it.
+  confirmed: Record? = none,
+  notice: Text = "",
 }
 
 pub fn App.submit_words(edit self, book: Classification) {
@@ -32,7 +40,16 @@ pub fn App.start_rewording(edit self) {
 
 pub fn App.start_next_person(edit self) { self = App {} }
 
+pub fn App.confirm(edit self, take finished: Record) {
+  @start_next_person()
+  @confirmed = finished
+}
+
 pub fn Browser.selected_code(self) -> Id? { @inquiry.candidates.get(@selected) }
+
+pub fn Browser.choose(edit self, book: Classification) {
+  if @selected_code() is some(code) { @proposed = @inquiry.choose(book, code) }
+}
 
 fn Browser.search_again(edit self, book: Classification, typed: Str) {
   if typed == @inquiry.search.typed { return }

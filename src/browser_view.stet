@@ -11,6 +11,7 @@ const dim = Style { dim: true }
 pub fn show(edit browser: Browser, book: Classification) {
   heard_words(browser.inquiry)
   candidate_list(edit browser, book)
+  if ui.is_pressed(:enter, help: "choose") { browser.choose(book) }
 }
 
 fn heard_words(current: Inquiry) {
@@ -40,6 +41,5 @@ fn candidate_row(browser: Browser, book: Classification, code: Id) {
 // Says why a candidate is in the list.
 fn reason(current: Inquiry, code: Id) -> Run {
   found = current.search.match_for(code) else return Run { text: "" }
-  partly = if found.missing > 0 { "part of " } else { "" }
-  Run { text: "  {partly}\"{found.phrase}\"", style: dim }
+  Run { text: "  {found.reason()}", style: dim }
 }

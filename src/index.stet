@@ -42,3 +42,7 @@ fn Entry.compare(self, heard: [Text]) -> Match? {
   if count == 0 { return none }
   Match { code: @code, phrase: @phrase.text, heard: count, missing: @phrase.count_missing(heard) }
 }
+
+pub fn Match.reason(self) -> Text {
+  if @missing > 0 { "part of \"{@phrase}\"" } else { "\"{@phrase}\"" }
+}

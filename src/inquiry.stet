@@ -18,6 +18,15 @@ pub type Inquiry {
       and identical(@route[..(old @route).size], old @route)
   }
 
+// How an inquiry ended. `search` is the last one.
+pub type Record {
+  pub readonly code: Id,
+  pub readonly is_complete: Bool,
+  pub readonly original_words: Text,
+  pub readonly search: Frozen<Search>,
+  pub readonly route: List<Step>,
+}
+
 pub fn Inquiry.new(book: Classification, typed: Str) -> Inquiry {
   claim result.original_words == typed
 
@@ -35,4 +44,19 @@ pub fn Inquiry.search_again(edit self, book: Classification, typed: Str) {
 fn Inquiry.show_matches(edit self, step: Step) {
   @candidates = @search.matches.map(found => found.code)
   @route.push(step)
+}
+
+pub fn Inquiry.choose(self, book: Classification, code: Id) -> Record {
+  require code < book.tree.categories.size
+  claim result.code == code
+  claim result.is_complete == book.tree.categories[code].children.is_empty()
+  claim result.original_words == @original_words and identical(result.route, @route)
+
+  Record {
+    code,
+    is_complete: book.tree.categories[code].children.is_empty(),
+    original_words: @original_words,
+    search: @search,
+    route: @route,
+  }
 }

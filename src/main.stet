@@ -9,6 +9,8 @@ import terminal
 import extra/term_ui as ui
 import ./app { App }
 import ./classification { Classification }
+import ./inquiry { Record }
+import ./record
 import ./sheet
 import ./view
 
@@ -33,25 +35,47 @@ fn load(folder: Path) -> Classification {
   }
 }
 
-// Takes over the terminal, runs the view until it ends, and then puts the terminal back.
+// Takes over the terminal, runs the view until it ends, and then puts the terminal back. The screen
+// doesn't use standard output, which may be a file of records.
 fn run_on_screen(edit state: App, book: Classification) -> ui.Ending {
-  (ending, received) = terminal.full_screen(time_to_stop, screen => with ScreenIo = screen.io() {
-    ui.run(edit state, (edit draft, edit provider) => with ui.View = edit provider {
-      view.show(edit draft, book)
+  (ending, received) = terminal.take_over_output(() => {
+    terminal.full_screen(time_to_stop, screen => with ScreenIo = screen.io() {
+      // Keys that follow a confirmation are for the next person's screen.
+      options = ui.Options { leaves_type_ahead: true }
+      ui.run(edit state, options, (edit draft, edit provider) => with ui.View = edit provider {
+        view.show(edit draft, book)
+      })
     })
   }) catch e {
     fail Failure { message: "can't use the terminal: {e}" }
   }
 
   // If a signal stopped the program, it exits by that signal once main has returned.
-  if received is some(signal) { Signals.exit_with_signal(signal) }
-  ending
+  signal = received else return ending
+  Signals.exit_with_signal(signal)
+  :interrupted
 }
 
+fn print_record(finished: Record, book: Classification) {
+  text = record.text(finished, book)
+  io.write_stdout("{text}\n") catch e {
+    io.print_error(text)
+    fail Failure { message: "can't print the record, so it's shown above: {e}" }
+  }
+}
+
+// The screen closes for a moment after each confirmation. That way each record is printed at once,
+// and isn't lost if the program is killed later.
 fn run(options: Options) -> ui.Ending {
   book = load(options.folder.path())
   var state = App {}
-  run_on_screen(edit state, book)
+  loop {
+    ending = run_on_screen(edit state, book)
+    finished = state.confirmed.take() else return ending
+    print_record(finished, book)
+    if ending is :interrupted { return ending }
+    state.notice = "Printed {book.tree.name(finished.code)}"
+  }
 }
 
 fn main() -> u8 {

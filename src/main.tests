@@ -23,10 +23,35 @@ with Env = FakeEnv { vars: Map(), arguments: ["sample"] },
   Stdout, Console = FakeStdout.new(),
   Terminal = FakeTerminal.new()
 
+// Returns the records that were written outside the screen.
+fn printed() -> List<Text> {
+  Stdout.write_unbuffered.calls
+    .map(call => call.args.data.utf8_lossy())
+    .filter(text => text.starts_with("Code:"))
+}
+
 test "Ctrl-Q quits, and the terminal is put back" {
   run_as_written()
   Stdin.after(1s, quit)
   expect main() == 0 and Terminal.mode is :normal
+}
+
+test "each record is printed as it's confirmed, and nothing else is" {
+  run_as_written()
+  Stdin.after(1s, "captain\r\rp")
+  Stdin.after(2s, "deckhand\r\rpporter\r\r")
+  Stdin.after(3s, quit)
+  expect main() == 0
+  expect printed().map(text => text.lines()[2]) == ["Words:   captain", "Words:   deckhand"]
+}
+
+test "a confirmed record outlives a signal, however soon that comes" {
+  run_as_written()
+  Stdin.after(1s, "captain\r\r")
+  Stdin.after(2s, "p")
+  Signals.after(2s + 1ms * each(5..30), :hup)
+  _ = main()
+  expect printed().size == 1 and Signals.exit_signal == :hup
 }
 
 test "Ctrl-C isn't a success" {

@@ -4,12 +4,16 @@ import extra/tui { Style }
 import ./app { App }
 import ./browser_view
 import ./classification { Classification }
+import ./inquiry { Record }
+import ./record
 
 // This runs again after every key, so it changes the state only inside a handler.
 pub fn show(edit state: App, book: Classification) {
   ui.label(" Occupation Code Finder", style: Style { reverse: true })
   if state.browser is none or state.is_rewording {
     words_screen(edit state, book)
+  } else if state.browser?.proposed is some(finished) {
+    record_screen(edit state, book, finished)
   } else {
     browser_screen(edit state, book)
   }
@@ -29,6 +33,8 @@ fn words_screen(edit state: App, book: Classification) {
     } else {
       ui.text("Type the person's own words, and press Enter.")
     }
+
+    ui.text(state.notice, style: Style { color: :green })
   })
 
   if state.is_rewording and ui.is_pressed(:escape, help: "back") { state.is_rewording = false }
@@ -38,4 +44,20 @@ fn browser_screen(edit state: App, book: Classification) {
   if edit state.browser is some(current) { browser_view.show(edit current, book) }
   if ui.is_pressed(:char('e'), help: "edit words") { state.start_rewording() }
   if ui.is_pressed(:char('n'), help: "next person") { state.start_next_person() }
+}
+
+fn record_screen(edit state: App, book: Classification, finished: Record) {
+  ui.panel("Print this record?", padding: (1, 0), () => {
+    ui.scroll("record", () => ui.text(record.text(finished, book)))
+  })
+
+  // This isn't Enter, so that holding that key down can't print the first candidate.
+  if ui.is_pressed(:char('p'), help: "print") {
+    state.confirm(finished)
+    ui.quit()
+  }
+
+  if ui.is_pressed(:escape, help: "back") and edit state.browser is some(current) {
+    current.proposed = none
+  }
 }

@@ -56,6 +56,19 @@ test "n starts on the next person" {
   expect screen.contains("What work do they do?") and not screen.contains("pilot")
 }
 
+test "Enter shows the record, and only p confirms it" {
+  var visit = Visit.new()
+  expect visit.press("boatman\r{down}\r\r\r").text().contains("Code:    8352 Motor canoe")
+  expect visit.state.confirmed is none and not visit.session.has_quit()
+  expect ui.highlighted_text(visit.press(escape)).contains("8352")
+  _ = visit.press("{down}\rp")
+  expect visit.state.confirmed?.code == visit.book.tree.find("9331") and visit.session.has_quit()
+}
+
+test "there's nothing to choose from an empty list" {
+  expect screen_after("astronaut\r\r").contains("0 candidates")
+}
+
 test "no keys or clicks break the screen, whatever its size" (
   columns: u8,
   rows: u8,

@@ -1,0 +1,39 @@
+// A finished inquiry, as it's printed.
+import printf
+import ./classification { Classification }
+import ./inquiry { Record, Step }
+import ./search { Search }
+
+// Returns the record's lines, each of which ends in a line break.
+pub fn text(finished: Record, book: Classification) -> Text {
+  var lines: List<Text> = [
+    "Code:    {book.tree.name(finished.code)}",
+    "Status:  {if finished.is_complete { "complete" } else { "INCOMPLETE" }}",
+    "Words:   {finished.original_words}",
+    "Route:",
+  ]
+
+  var steps = finished.route.flat_map(step => describe_step(step))
+  steps.append(describe_decision(finished, book))
+  for position, step in steps { lines.push("  {position + 1}. {step}") }
+
+  // What was typed or loaded mustn't be able to add a line, or to command the terminal.
+  lines.map(line => "{printf.replace_control_chars(line)}\n").join("")
+}
+
+fn describe_step(step: Step) -> List<Text> {
+  match step {
+    :searched(found) => describe_search(found.value)
+  }
+}
+
+fn describe_search(found: Search) -> List<Text> { ["Searched for \"{found.typed}\""] }
+
+fn describe_decision(finished: Record, book: Classification) -> List<Text> {
+  var line = "Chose {book.tree.name(finished.code)}"
+  if finished.search.match_for(finished.code) is some(found) {
+    line.add(", found by {found.reason()}")
+  }
+
+  [line]
+}

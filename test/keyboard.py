@@ -1,0 +1,64 @@
+"""Runs the built program, $PROGRAM, on a pseudo-terminal, for the scripts in this folder."""
+import csv
+import fcntl
+import os
+import pty
+import re
+import select
+import struct
+import subprocess
+import termios
+
+HEADERS = {
+    "codes": ("code", "parent", "title"),
+    "index": ("phrase", "code"),
+    "fillers": ("word",),
+}
+
+
+def write_classification(folder, **rows):
+    os.mkdir(folder)
+    for name, header in HEADERS.items():
+        with open(f"{folder}/{name}.csv", "w", newline="") as file:
+            csv.writer(file).writerows([header, *rows.get(name, [])])
+
+
+class Program:
+    def __init__(self, *arguments, output):
+        self.keyboard, terminal = pty.openpty()
+        fcntl.ioctl(terminal, termios.TIOCSWINSZ, struct.pack("4H", 24, 80, 0, 0))
+        with open(output, "ab") as records:
+            self.process = subprocess.Popen(
+                [os.environ["PROGRAM"], *arguments],
+                stdin=terminal,
+                stdout=records,
+                stderr=terminal,
+                start_new_session=True,
+                preexec_fn=lambda: fcntl.ioctl(0, termios.TIOCSCTTY, 0),
+            )
+        os.close(terminal)
+
+    def read(self):
+        assert select.select([self.keyboard], [], [], 60)[0], "the program has gone quiet"
+        try:
+            return os.read(self.keyboard, 65536)
+        except OSError:
+            return b""  # On Linux, this is how a read says that the program has closed the terminal.
+
+    def wait_for(self, text):
+        # The program may move the cursor over a space, so spaces aren't compared.
+        drawn = b""
+        while text.replace(" ", "").encode() not in re.sub(rb"\x1b\[[0-?]*[@-~]| ", b"", drawn):
+            more = self.read()
+            assert more, f"it ended without showing {text!r}: {drawn!r}"
+            drawn += more
+
+    def press(self, keys, then):
+        os.write(self.keyboard, keys.encode())
+        self.wait_for(then)
+
+    def quit(self):
+        os.write(self.keyboard, b"\x11")
+        while self.read():
+            pass
+        return self.process.wait()
