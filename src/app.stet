@@ -51,8 +51,34 @@ pub fn Browser.choose(edit self, book: Classification) {
   if @selected_code() is some(code) { @proposed = @inquiry.choose(book, code) }
 }
 
-fn Browser.search_again(edit self, book: Classification, typed: Str) {
-  if typed == @inquiry.search.typed { return }
-  @inquiry.search_again(book, typed)
-  @selected = 0
+pub fn Browser.go_narrower(edit self, book: Classification) {
+  if @selected_code() is some(code) and book.tree.is_group(code) { @open(book, code) }
 }
+
+// Shows the open group among its siblings, or the selected match among its own.
+pub fn Browser.go_broader(edit self, book: Classification) {
+  code = @inquiry.group else @selected_code() else return @open(book, tree.root)
+  if code == tree.root { return }
+  @open(book, book.tree.categories[code].parent)
+  @selected = @inquiry.candidates.find(code) else panic("a code is one of its parent's children")
+}
+
+pub fn Browser.open(edit self, book: Classification, group: Id) {
+  if @inquiry.group == group { return }
+  @inquiry.open(book, group)
+  @start_new_list()
+}
+
+pub fn Browser.return_to_matches(edit self) {
+  if @inquiry.group is none { return }
+  @inquiry.return_to_matches()
+  @start_new_list()
+}
+
+fn Browser.search_again(edit self, book: Classification, typed: Str) {
+  if typed == @inquiry.search.typed { return @return_to_matches() }
+  @inquiry.search_again(book, typed)
+  @start_new_list()
+}
+
+fn Browser.start_new_list(edit self) { @selected = 0 }

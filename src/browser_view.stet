@@ -11,7 +11,15 @@ const dim = Style { dim: true }
 pub fn show(edit browser: Browser, book: Classification) {
   heard_words(browser.inquiry)
   candidate_list(edit browser, book)
+  if browser.selected_code() is some(code) { selection_details(book, code) }
+
   if ui.is_pressed(:enter, help: "choose") { browser.choose(book) }
+  if ui.is_pressed(:right, help: "narrower") { browser.go_narrower(book) }
+  if ui.is_pressed(:left, help: "broader") { browser.go_broader(book) }
+  if ui.is_pressed(:char('t'), help: "top") { browser.open(book, tree.root) }
+  if browser.inquiry.group is not none and ui.is_pressed(:escape, help: "matches") {
+    browser.return_to_matches()
+  }
 }
 
 fn heard_words(current: Inquiry) {
@@ -26,8 +34,17 @@ fn heard_words(current: Inquiry) {
 
 fn candidate_list(edit browser: Browser, book: Classification) {
   count = browser.inquiry.candidates.size
-  ui.panel(count.with_noun("candidate", "candidates"), height: :fill, () => {
-    if count == 0 { return ui.text("Nothing in the index has these words.") }
+  title = if browser.inquiry.group is some(group) {
+    book.tree.name(group)
+  } else {
+    count.with_noun("candidate", "candidates")
+  }
+
+  ui.panel(title, height: :fill, () => {
+    if count == 0 {
+      return ui.text("Nothing in the index has these words. Try others, or browse from the top.")
+    }
+
     browser.selected = ui.list("candidates", count, browser.selected, row => {
       candidate_row(browser, book, browser.inquiry.candidates[row])
     })
@@ -35,11 +52,20 @@ fn candidate_list(edit browser: Browser, book: Classification) {
 }
 
 fn candidate_row(browser: Browser, book: Classification, code: Id) {
-  ui.styled_text([Run { text: book.tree.name(code) }, reason(browser.inquiry, code)], wraps: false)
+  arrow = if book.tree.is_group(code) { " →" } else { "" }
+  ui.styled_text(
+    [Run { text: "{book.tree.name(code)}{arrow}" }, reason(browser.inquiry, code)],
+    wraps: false,
+  )
 }
 
 // Says why a candidate is in the list.
 fn reason(current: Inquiry, code: Id) -> Run {
   found = current.search.match_for(code) else return Run { text: "" }
   Run { text: "  {found.reason()}", style: dim }
+}
+
+fn selection_details(book: Classification, code: Id) {
+  groups = book.tree.lineage(book.tree.categories[code].parent).map(group => book.tree.name(group))
+  ui.label(if groups.is_empty() { " A top group" } else { " In {groups.join(" ‹ ")}" }, style: dim)
 }

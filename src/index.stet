@@ -16,7 +16,7 @@ pub fn parse(text: Str, codes: Tree, fillers: Set<Text>) -> Index {
     .map(row => Entry { phrase: row.phrase("phrase", fillers), code: codes.named_in(row, "code") })
 
   for code, category in codes.categories {
-    if category.children.is_empty() and Phrase.parse(category.title, fillers) is some(phrase) {
+    if not codes.is_group(code) and Phrase.parse(category.title, fillers) is some(phrase) {
       entries.push(Entry { phrase, code })
     }
   }

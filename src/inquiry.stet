@@ -3,11 +3,13 @@ import ./classification { Classification }
 import ./search { Search }
 import ./tree { Id }
 
-pub type Step = searched(Frozen<Search>)
+pub type Step = searched(Frozen<Search>) | opened(Id) | returned_to_matches
 
 pub type Inquiry {
   pub readonly original_words: Text,
   pub readonly search: Frozen<Search>,
+  // The group of the tree that's open, or none if the search's matches are shown.
+  pub readonly group: Id? = none,
   pub readonly candidates: List<Id> = [],
   pub readonly route: List<Step> = [],
 }
@@ -41,7 +43,16 @@ pub fn Inquiry.search_again(edit self, book: Classification, typed: Str) {
   @show_matches(:searched(@search))
 }
 
+pub fn Inquiry.open(edit self, book: Classification, group: Id) {
+  @group = group
+  @candidates = book.tree.categories[group].children
+  @route.push(:opened(group))
+}
+
+pub fn Inquiry.return_to_matches(edit self) { @show_matches(:returned_to_matches) }
+
 fn Inquiry.show_matches(edit self, step: Step) {
+  @group = none
   @candidates = @search.matches.map(found => found.code)
   @route.push(step)
 }
@@ -54,7 +65,7 @@ pub fn Inquiry.choose(self, book: Classification, code: Id) -> Record {
 
   Record {
     code,
-    is_complete: book.tree.categories[code].children.is_empty(),
+    is_complete: not book.tree.is_group(code),
     original_words: @original_words,
     search: @search,
     route: @route,

@@ -13,7 +13,7 @@ pub fn text(finished: Record, book: Classification) -> Text {
     "Route:",
   ]
 
-  var steps = finished.route.flat_map(step => describe_step(step))
+  var steps = finished.route.flat_map(step => describe_step(step, book))
   steps.append(describe_decision(finished, book))
   for position, step in steps { lines.push("  {position + 1}. {step}") }
 
@@ -21,9 +21,11 @@ pub fn text(finished: Record, book: Classification) -> Text {
   lines.map(line => "{printf.replace_control_chars(line)}\n").join("")
 }
 
-fn describe_step(step: Step) -> List<Text> {
+fn describe_step(step: Step, book: Classification) -> List<Text> {
   match step {
     :searched(found) => describe_search(found.value)
+    :opened(group) => ["Opened {book.tree.name(group)}"]
+    :returned_to_matches => ["Went back to the matches"]
   }
 }
 
@@ -35,5 +37,6 @@ fn describe_decision(finished: Record, book: Classification) -> List<Text> {
     line.add(", found by {found.reason()}")
   }
 
+  if not finished.is_complete { line.add(", which has narrower codes") }
   [line]
 }

@@ -1,5 +1,6 @@
 // The sample classification, for other tests to use.
 import ./classification { Classification }
+import ./tree { Id }
 
 pub const files = embed "../sample/"
 
@@ -11,3 +12,5 @@ pub fn load() -> Classification {
     panic("{e}")
   }
 }
+
+pub fn id(book: Classification, code: Str) -> Id { book.tree.find(code) else panic("no {code}") }

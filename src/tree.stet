@@ -80,6 +80,19 @@ pub fn Tree.named_in(self, row: Row, column: Str) -> Id {
   @find(code) else fail row.mistake("there's no code {code}")
 }
 
+pub fn Tree.is_group(self, id: Id) -> Bool { not @categories[id].children.is_empty() }
+
+// Returns the category, and then each group above it but the root, the nearest first.
+pub fn Tree.lineage(self, id: Id) -> List<Id> {
+  var found = List<Id>(), next = id
+  while next != root {
+    found.push(next)
+    next = @categories[next].parent
+  }
+
+  found
+}
+
 // Returns the code and its title, as in "6222 River and lake fishers".
 pub fn Tree.name(self, id: Id) -> Text {
   category = @categories[id]

@@ -2,6 +2,8 @@
 import ./sample
 
 const down = "\x1b[B"
+const right = "\x1b[C"
+const left = "\x1b[D"
 const escape = "\x1b"
 const clear_line = "\x15"
 
@@ -67,6 +69,17 @@ test "Enter shows the record, and only p confirms it" {
 
 test "there's nothing to choose from an empty list" {
   expect screen_after("astronaut\r\r").contains("0 candidates")
+}
+
+test "the arrows go up and down the tree, and Esc returns to the matches" {
+  expect screen_after("trawler\r").contains("In 622 Fishery workers ‹ 62 Market")
+  expect screen_after("trawler\r{left}").contains("6221 Fish farmers")
+  expect selection_after("trawler\r{left}").contains("6223")
+  expect selection_after("trawler\r{left}{left}").contains("622 Fishery workers →")
+  expect selection_after("trawler\r{left.repeat(9)}").contains("6 Farming")
+  expect selection_after("trawler\rt{right.repeat(9)}").contains("3151")
+  expect screen_after("trawler\rt{escape}").contains("1 candidate")
+  expect selection_after("astronaut\r{left}").contains("3 Technicians")
 }
 
 test "no keys or clicks break the screen, whatever its size" (
