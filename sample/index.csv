@@ -68,6 +68,7 @@ haul* net*,9216
 gut* fish,9216
 boatman,9331
 paddl*,9331
+paddl* canoe*,9331
 porter,9333
 carr* cargo,9333
 unload* boat*,9333

@@ -2,6 +2,7 @@
 import unicode
 import ./classification { Classification }
 import ./inquiry { Inquiry, Record }
+import ./synonyms { Region }
 import ./tree { Id }
 
 // A list of candidates, and where she is in it.
@@ -13,6 +14,9 @@ pub data Browser {
 }
 
 pub data App {
+  region: Region? = none,
+  // The selected row of the list of regions, while that's shown.
+  region_row: Size? = none,
   draft: Text = "",
   // This is none until the first words about a person have been entered.
   browser: Browser? = none,
@@ -22,13 +26,41 @@ pub data App {
   notice: Text = "",
 }
 
+// Returns the rows of the list of regions.
+pub fn region_choices(book: Classification) -> List<Region?> {
+  var choices: List<Region?> = [none]
+  for region in book.synonyms.regions { choices.push(region) }
+  choices
+}
+
+// She's asked for her region first, unless it's been given or there are none.
+pub fn App.new(book: Classification, region: Region?) -> App {
+  var state = App { region }
+  if region is none and not book.synonyms.regions.is_empty() { state.ask_for_region(book) }
+  state
+}
+
+pub fn App.ask_for_region(edit self, book: Classification) {
+  @region_row =
+    region_choices(book).find(@region) else panic("a region comes from the classification")
+}
+
+// The words are searched again, so that nothing stays on offer from the old region's synonyms.
+pub fn App.set_region(edit self, book: Classification, region: Region?) {
+  @region = region
+  @region_row = none
+  if edit @browser is some(current) and current.inquiry.search.region != region {
+    current.search_again(book, current.inquiry.search.typed, region)
+  }
+}
+
 pub fn App.submit_words(edit self, book: Classification) {
   if unicode.trim(@draft).is_empty() { return }
   @is_rewording = false
   if edit @browser is some(current) {
-    current.search_again(book, @draft)
+    current.search_again(book, @draft, @region)
   } else {
-    @browser = Browser { inquiry: Inquiry.new(book, @draft) }
+    @browser = Browser { inquiry: Inquiry.new(book, @draft, @region) }
   }
 }
 
@@ -38,7 +70,7 @@ pub fn App.start_rewording(edit self) {
   @is_rewording = true
 }
 
-pub fn App.start_next_person(edit self) { self = App {} }
+pub fn App.start_next_person(edit self) { self = App { region: @region } }
 
 pub fn App.confirm(edit self, take finished: Record) {
   @start_next_person()
@@ -75,10 +107,16 @@ pub fn Browser.return_to_matches(edit self) {
   @start_new_list()
 }
 
-fn Browser.search_again(edit self, book: Classification, typed: Str) {
-  if typed == @inquiry.search.typed { return @return_to_matches() }
-  @inquiry.search_again(book, typed)
+fn Browser.search_again(edit self, book: Classification, typed: Str, region: Region?) {
+  if typed == @inquiry.search.typed and region == @inquiry.search.region {
+    return @return_to_matches()
+  }
+
+  @inquiry.search_again(book, typed, region)
   @start_new_list()
 }
 
-fn Browser.start_new_list(edit self) { @selected = 0 }
+fn Browser.start_new_list(edit self) {
+  @selected = 0
+  @proposed = none
+}

@@ -23,13 +23,16 @@ pub fn show(edit browser: Browser, book: Classification) {
 }
 
 fn heard_words(current: Inquiry) {
-  ui.styled_text(
-    [
-      Run { text: " Heard: ", style: dim },
-      Run { text: current.search.typed, style: Style { bold: true } },
-    ],
-    wraps: false,
-  )
+  labeled(" Heard: ", Run { text: current.search.typed, style: Style { bold: true } })
+  meanings =
+    current.search.synonyms.map(synonym => "{synonym.local.text} = {synonym.standard.text}")
+  if not meanings.is_empty() {
+    labeled(" Local: ", Run { text: meanings.join("; "), style: Style { color: :cyan } })
+  }
+}
+
+fn labeled(label: Str, content: Run) {
+  ui.styled_text([Run { text: label, style: dim }, content], wraps: false)
 }
 
 fn candidate_list(edit browser: Browser, book: Classification) {

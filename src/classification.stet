@@ -1,16 +1,21 @@
 // All that the finder knows, as it's read from a folder of CSV files.
 import ./index { Index }
 import ./sheet
+import ./synonyms { Synonyms }
 import ./tree { Tree }
 import ./words
 
-pub data Classification { tree: Tree, index: Index }
+pub data Classification { tree: Tree, index: Index, synonyms: Synonyms }
 
 // `read_file` returns the text of the file that has a name.
 pub fn load<E>(read_file: fn(Str) -> Text fails E) -> Classification {
   codes = tree.parse(read_file("codes.csv"))
   fillers = parse_fillers(read_file("fillers.csv"))
-  Classification { tree: codes, index: index.parse(read_file("index.csv"), codes, fillers) }
+  Classification {
+    tree: codes,
+    index: index.parse(read_file("index.csv"), codes, fillers),
+    synonyms: synonyms.parse(read_file("synonyms.csv")),
+  }
 }
 
 fn parse_fillers(text: Str) -> Set<Text> {

@@ -1,6 +1,7 @@
 // The coding of one person's work: their words, the candidates on offer and the route so far.
 import ./classification { Classification }
 import ./search { Search }
+import ./synonyms { Region }
 import ./tree { Id }
 
 pub type Step = searched(Frozen<Search>) | opened(Id) | returned_to_matches
@@ -29,17 +30,17 @@ pub type Record {
   pub readonly route: List<Step>,
 }
 
-pub fn Inquiry.new(book: Classification, typed: Str) -> Inquiry {
+pub fn Inquiry.new(book: Classification, typed: Str, region: Region?) -> Inquiry {
   claim result.original_words == typed
 
-  found = Frozen.of(search.run(book, typed))
+  found = Frozen.of(search.run(book, typed, region))
   var started = Inquiry { original_words: typed, search: found }
   started.show_matches(:searched(found))
   started
 }
 
-pub fn Inquiry.search_again(edit self, book: Classification, typed: Str) {
-  @search = Frozen.of(search.run(book, typed))
+pub fn Inquiry.search_again(edit self, book: Classification, typed: Str, region: Region?) {
+  @search = Frozen.of(search.run(book, typed, region))
   @show_matches(:searched(@search))
 }
 

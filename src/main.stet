@@ -1,4 +1,4 @@
-// occufind FOLDER
+// occufind FOLDER [--region NAME]
 //
 // Finds the census code for a person's own words for their work.
 import cli
@@ -12,12 +12,16 @@ import ./classification { Classification }
 import ./inquiry { Record }
 import ./record
 import ./sheet
+import ./synonyms { Region }
 import ./view
 
 // Finds the census code for a person's own words for their work, in the classification in FOLDER.
-data Options { folder: cli.File }
+data Options {
+  folder: cli.File,
+  region: Text?,  // use this region's synonyms, and don't ask for one
+}
 
-Options is cli.Cli { folder as "FOLDER" }
+Options is cli.Cli { folder as "FOLDER", region as "-r --region NAME" }
 
 // How long the program has to finish after a signal such as SIGTERM.
 const time_to_stop = 5s
@@ -32,6 +36,15 @@ fn load(folder: Path) -> Classification {
     }
 
     fail Failure { message }
+  }
+}
+
+fn named_region(options: Options, book: Classification) -> Region? {
+  name = try options.region
+  if book.synonyms.find_region(name) is some(region) { return region }
+  known = if book.synonyms.regions.is_empty() { "none" } else { book.synonyms.regions.join(", ") }
+  fail Failure {
+    message: system.unquoted_line("there's no region {name}; synonyms.csv has {known}"),
   }
 }
 
@@ -68,7 +81,7 @@ fn print_record(finished: Record, book: Classification) {
 // and isn't lost if the program is killed later.
 fn run(options: Options) -> ui.Ending {
   book = load(options.folder.path())
-  var state = App {}
+  var state = App.new(book, named_region(options, book))
   loop {
     ending = run_on_screen(edit state, book)
     finished = state.confirmed.take() else return ending

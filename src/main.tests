@@ -15,7 +15,7 @@ fn disk_with_sample() -> FakeDisk {
   disk
 }
 
-with Env = FakeEnv { vars: Map(), arguments: ["sample"] },
+with Env = FakeEnv { vars: Map(), arguments: ["sample", "--region", "lakes"] },
   Fs, Disk = disk_with_sample(),
   Log = FakeLog.new(),
   Signals = FakeSignals.new(),
@@ -83,4 +83,12 @@ test "every file has to be there" {
   (name, _) = sample.files[each(0..sample.files.size)]
   _ = Fs.files.swap_remove("sample/{name}")
   expect main() == 1 and Log.lines.any(line => line.contains("{name}\": no such file"))
+}
+
+test "a region that isn't known is refused" {
+  run_as_written()
+  Env.arguments = ["sample", "--region", "Hills"]
+  expect main() == 1
+  expect Log.lines
+    == ["occufind: there's no region Hills; synonyms.csv has Upper River, Estuary, Lakes"]
 }

@@ -10,6 +10,7 @@ pub fn text(finished: Record, book: Classification) -> Text {
     "Code:    {book.tree.name(finished.code)}",
     "Status:  {if finished.is_complete { "complete" } else { "INCOMPLETE" }}",
     "Words:   {finished.original_words}",
+    "Region:  {finished.search.region else "none"}",
     "Route:",
   ]
 
@@ -29,7 +30,15 @@ fn describe_step(step: Step, book: Classification) -> List<Text> {
   }
 }
 
-fn describe_search(found: Search) -> List<Text> { ["Searched for \"{found.typed}\""] }
+fn describe_search(found: Search) -> List<Text> {
+  place = if found.region is some(region) { " in {region}" } else { "" }
+  var lines: List<Text> = ["Searched for \"{found.typed}\"{place}"]
+  for synonym in found.synonyms {
+    lines.push("Read the local name \"{synonym.local.text}\" as \"{synonym.standard.text}\"")
+  }
+
+  lines
+}
 
 fn describe_decision(finished: Record, book: Classification) -> List<Text> {
   var line = "Chose {book.tree.name(finished.code)}"

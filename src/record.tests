@@ -2,31 +2,33 @@ import ./inquiry { Inquiry }
 import ./sample
 import ./tree
 
-test "a record has the code, the first words and every search" {
+test "a record has the code, the first words, every search and each synonym" {
   book = sample.load()
-  var current = Inquiry.new(book, " Práctico, on the River ")
-  current.search_again(book, "pilot")
+  var current = Inquiry.new(book, " Pratico, on the boats ", "Lakes")
+  current.search_again(book, "pratico", "Upper River")
   expect text(current.choose(book, current.candidates[0]), book).lines() == [
     "Code:    3152 Riverboat captains and pilots",
     "Status:  complete",
-    "Words:    Práctico, on the River ",
+    "Words:    Pratico, on the boats ",
+    "Region:  Upper River",
     "Route:",
-    `  1. Searched for " Práctico, on the River "`,
-    `  2. Searched for "pilot"`,
-    `  3. Chose 3152 Riverboat captains and pilots, found by "pilot"`,
+    `  1. Searched for " Pratico, on the boats " in Lakes`,
+    `  2. Searched for "pratico" in Upper River`,
+    `  3. Read the local name "prático" as "pilot"`,
+    `  4. Chose 3152 Riverboat captains and pilots, found by "pilot"`,
   ]
 }
 
 test "words can't forge a line or command the terminal" {
   book = sample.load()
-  current = Inquiry.new(book, "pilot\nCode:    1\x1b[2J")
+  current = Inquiry.new(book, "pilot\nCode:    1\x1b[2J", none)
   printed = text(current.choose(book, current.candidates[0]), book)
   expect printed.lines().count(line => line.starts_with("Code:")) == 1 and not printed.has('\x1b')
 }
 
 test "the route has each turn that she took, and a group is an incomplete code" {
   book = sample.load()
-  var current = Inquiry.new(book, "astronaut")
+  var current = Inquiry.new(book, "astronaut", none)
   current.open(book, tree.root)
   current.return_to_matches()
   current.open(book, sample.id(book, "62"))
@@ -34,6 +36,7 @@ test "the route has each turn that she took, and a group is an incomplete code" 
     "Code:    622 Fishery workers",
     "Status:  INCOMPLETE",
     "Words:   astronaut",
+    "Region:  none",
     "Route:",
     `  1. Searched for "astronaut"`,
     "  2. Opened All occupations",

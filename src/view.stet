@@ -9,8 +9,10 @@ import ./record
 
 // This runs again after every key, so it changes the state only inside a handler.
 pub fn show(edit state: App, book: Classification) {
-  ui.label(" Occupation Code Finder", style: Style { reverse: true })
-  if state.browser is none or state.is_rewording {
+  title_bar(state)
+  if state.region_row is some(row) {
+    region_screen(edit state, book, row)
+  } else if state.browser is none or state.is_rewording {
     words_screen(edit state, book)
   } else if state.browser?.proposed is some(finished) {
     record_screen(edit state, book, finished)
@@ -18,8 +20,31 @@ pub fn show(edit state: App, book: Classification) {
     browser_screen(edit state, book)
   }
 
+  if state.region_row is none and ui.is_pressed(:char('r'), mods: :ctrl, help: "region") {
+    state.ask_for_region(book)
+  }
+
   if ui.is_pressed(:char('q'), mods: :ctrl, help: "quit") { ui.quit() }
   ui.key_help()
+}
+
+fn title_bar(state: App) {
+  style = Style { reverse: true }
+  ui.row(style: style, () => {
+    ui.label(" Occupation Code Finder", style: style, width: :fill)
+    ui.label("Region: {state.region else "none"} ", style: style)
+  })
+}
+
+fn region_screen(edit state: App, book: Classification, selected: Size) {
+  choices = app.region_choices(book)
+  ui.panel("Whose local names should apply?", () => {
+    state.region_row =
+      ui.list("regions", choices.size, selected, row => { ui.label(choices[row] else "No region") })
+  })
+
+  if ui.is_pressed(:enter, help: "choose") { state.set_region(book, choices[selected]) }
+  if ui.is_pressed(:escape, help: "back") { state.region_row = none }
 }
 
 fn words_screen(edit state: App, book: Classification) {

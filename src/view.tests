@@ -5,6 +5,7 @@ const down = "\x1b[B"
 const right = "\x1b[C"
 const left = "\x1b[D"
 const escape = "\x1b"
+const ask_for_region = "\x12"
 const clear_line = "\x15"
 
 type Visit { book: Classification, session: ui.Session, state: App = App {} }
@@ -80,6 +81,24 @@ test "the arrows go up and down the tree, and Esc returns to the matches" {
   expect selection_after("trawler\rt{right.repeat(9)}").contains("3151")
   expect screen_after("trawler\rt{escape}").contains("1 candidate")
   expect selection_after("astronaut\r{left}").contains("3 Technicians")
+}
+
+test "she's asked for a region at the start, and it stays for the next person" {
+  var visit = Visit.new()
+  visit.state = App.new(visit.book, none)
+  expect visit.press("").text().contains("Whose local names")
+  screen = visit.press("{down}\rpilot\rncatraieiro\r").text()
+  expect screen.contains("Region: Upper River") and screen.contains("catraieiro = canoe paddler")
+  expect screen.contains("9331") and not screen.contains("8352")
+}
+
+test "changing the region withdraws what the old one's synonyms found" {
+  var visit = Visit.new()
+  expect visit.press("{ask_for_region}{down}\rcatraieiro\r\r").text().contains("Code:    9331")
+  screen = visit.press("{ask_for_region}{down}\r").text()
+  expect screen.contains("8352") and not screen.contains("9331")
+  expect visit.press("{ask_for_region}{down}{escape}").text() == screen
+  expect visit.press("{ask_for_region}{down}\r").text().contains("0 candidates")
 }
 
 test "no keys or clicks break the screen, whatever its size" (

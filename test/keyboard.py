@@ -12,6 +12,7 @@ import termios
 HEADERS = {
     "codes": ("code", "parent", "title"),
     "index": ("phrase", "code"),
+    "synonyms": ("region", "local", "standard"),
     "fillers": ("word",),
 }
 

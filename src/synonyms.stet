@@ -1,0 +1,81 @@
+// Local names for work, each of which applies only in its own region.
+import unicode
+import ./sheet { Row }
+import ./words
+
+// A region's name, as synonyms.csv first spells it.
+pub type Region = Text
+
+// Some words, as they're written and as they're compared.
+pub data Wording { text: Text, words: List<Text> }
+
+pub data Synonym { region: Region, local: Wording, standard: Wording }
+
+pub data Synonyms { regions: List<Region>, all: List<Synonym> }
+
+// Reads synonyms.csv.
+pub fn parse(text: Str) -> Synonyms {
+  var regions = Map<Text, Region>(), all = List<Synonym>()
+  for row in sheet.rows("synonyms.csv", text, ["region", "local", "standard"]) {
+    name = row.required("region")
+    region = regions.get_or_insert(unicode.name_key(name), name)
+    all.push(Synonym { region, local: wording(row, "local"), standard: wording(row, "standard") })
+  }
+
+  Synonyms { regions: regions.values(), all }
+}
+
+fn wording(row: Row, column: Str) -> Wording {
+  text = row.required(column)
+  if text.has('*') {
+    fail row.mistake("a synonym needs whole words, and can't have a *")
+  }
+
+  found = words.split(text)
+  if found.is_empty() { fail row.mistake("\"{text}\" has no words") }
+  Wording { text, words: found }
+}
+
+pub fn Synonyms.find_region(self, name: Str) -> Region? {
+  @regions.first_where(region => unicode.name_key(region) == unicode.name_key(name))
+}
+
+// A local name is a fixed expression, so its words have to be together and in order.
+pub fn Synonym.is_said_in(self, typed: [Text]) -> Bool {
+  size = @local.words.size
+  for start in 0..=typed.size - size {
+    if typed[start..start + size] == @local.words { return true }
+  }
+
+  false
+}
+
+// Returns the synonyms that some typed words call on. With no region there are none.
+pub fn Synonyms.applied_to(self, typed: [Text], region: Region?) -> List<Synonym> {
+  claim every synonym in result {
+    synonym.region == region and @all.has(synonym) and synonym.is_said_in(typed)
+  }
+
+  claim every synonym in @all {
+    if synonym.region == region and synonym.is_said_in(typed) { result.has(synonym) }
+  }
+
+  @all.filter(synonym => synonym.region == region and synonym.is_said_in(typed))
+}
+
+// Returns the words to look up. A synonym adds to what was typed and doesn't replace it, since the
+// speaker may have meant the word in its usual sense.
+pub fn with_meanings(typed: [Text], applied: [Synonym]) -> List<Text> {
+  claim every word in typed { result.has(word) }
+  claim every synonym in applied {
+    every word in synonym.standard.words { result.has(word) }
+  }
+
+  claim every word in result {
+    typed.has(word) or any synonym in applied { synonym.standard.words.has(word) }
+  }
+
+  var heard = copy typed
+  for synonym in applied { heard.extend(synonym.standard.words) }
+  heard
+}
