@@ -101,15 +101,15 @@ pub fn Browser.open(edit self, book: Classification, group: Id) {
   @start_new_list()
 }
 
-pub fn Browser.return_to_matches(edit self) {
+pub fn Browser.return_to_matches(edit self, book: Classification) {
   if @inquiry.group is none { return }
-  @inquiry.return_to_matches()
+  @inquiry.return_to_matches(book)
   @start_new_list()
 }
 
 fn Browser.search_again(edit self, book: Classification, typed: Str, region: Region?) {
   if typed == @inquiry.search.typed and region == @inquiry.search.region {
-    return @return_to_matches()
+    return @return_to_matches(book)
   }
 
   @inquiry.search_again(book, typed, region)

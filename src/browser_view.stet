@@ -18,7 +18,7 @@ pub fn show(edit browser: Browser, book: Classification) {
   if ui.is_pressed(:left, help: "broader") { browser.go_broader(book) }
   if ui.is_pressed(:char('t'), help: "top") { browser.open(book, tree.root) }
   if browser.inquiry.group is not none and ui.is_pressed(:escape, help: "matches") {
-    browser.return_to_matches()
+    browser.return_to_matches(book)
   }
 }
 

@@ -1,11 +1,12 @@
 // All that the finder knows, as it's read from a folder of CSV files.
 import ./index { Index }
+import ./notes { Note }
 import ./sheet
 import ./synonyms { Synonyms }
 import ./tree { Tree }
 import ./words
 
-pub data Classification { tree: Tree, index: Index, synonyms: Synonyms }
+pub data Classification { tree: Tree, index: Index, synonyms: Synonyms, notes: List<Note> }
 
 // `read_file` returns the text of the file that has a name.
 pub fn load<E>(read_file: fn(Str) -> Text fails E) -> Classification {
@@ -15,6 +16,7 @@ pub fn load<E>(read_file: fn(Str) -> Text fails E) -> Classification {
     tree: codes,
     index: index.parse(read_file("index.csv"), codes, fillers),
     synonyms: synonyms.parse(read_file("synonyms.csv")),
+    notes: notes.parse(read_file("notes.csv"), codes, fillers),
   }
 }
 

@@ -1,5 +1,6 @@
 // The coding of one person's work: their words, the candidates on offer and the route so far.
 import ./classification { Classification }
+import ./notes
 import ./search { Search }
 import ./synonyms { Region }
 import ./tree { Id }
@@ -35,26 +36,33 @@ pub fn Inquiry.new(book: Classification, typed: Str, region: Region?) -> Inquiry
 
   found = Frozen.of(search.run(book, typed, region))
   var started = Inquiry { original_words: typed, search: found }
-  started.show_matches(:searched(found))
+  started.show_matches(book, :searched(found))
   started
 }
 
 pub fn Inquiry.search_again(edit self, book: Classification, typed: Str, region: Region?) {
   @search = Frozen.of(search.run(book, typed, region))
-  @show_matches(:searched(@search))
+  @show_matches(book, :searched(@search))
 }
 
 pub fn Inquiry.open(edit self, book: Classification, group: Id) {
+  claim notes.are_obeyed(book.tree, @search.notes, @candidates)
+
   @group = group
-  @candidates = book.tree.categories[group].children
+  @candidates = notes.offer(book.tree, @search.notes, book.tree.categories[group].children)
   @route.push(:opened(group))
 }
 
-pub fn Inquiry.return_to_matches(edit self) { @show_matches(:returned_to_matches) }
+pub fn Inquiry.return_to_matches(edit self, book: Classification) {
+  @show_matches(book, :returned_to_matches)
+}
 
-fn Inquiry.show_matches(edit self, step: Step) {
+fn Inquiry.show_matches(edit self, book: Classification, step: Step) {
+  claim notes.are_obeyed(book.tree, @search.notes, @candidates)
+  claim every note in @search.notes { @candidates.has(note.destination) }
+
   @group = none
-  @candidates = @search.matches.map(found => found.code)
+  @candidates = notes.offer(book.tree, @search.notes, @search.codes())
   @route.push(step)
 }
 

@@ -82,6 +82,7 @@ test "every file has to be there" {
   run_as_written()
   (name, _) = sample.files[each(0..sample.files.size)]
   _ = Fs.files.swap_remove("sample/{name}")
+  Stdin.after(1s, quit)
   expect main() == 1 and Log.lines.any(line => line.contains("{name}\": no such file"))
 }
 

@@ -30,7 +30,7 @@ test "the route has each turn that she took, and a group is an incomplete code" 
   book = sample.load()
   var current = Inquiry.new(book, "astronaut", none)
   current.open(book, tree.root)
-  current.return_to_matches()
+  current.return_to_matches(book)
   current.open(book, sample.id(book, "62"))
   expect text(current.choose(book, current.candidates[1]), book).lines() == [
     "Code:    622 Fishery workers",

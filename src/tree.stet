@@ -82,6 +82,27 @@ pub fn Tree.named_in(self, row: Row, column: Str) -> Id {
 
 pub fn Tree.is_group(self, id: Id) -> Bool { not @categories[id].children.is_empty() }
 
+// Whether `id` is `group` itself, or is anywhere below it.
+pub spec fn Tree.holds(self, group: Int, id: Int) -> Bool {
+  claim if result { group <= id }
+  decreases max(id, 0)
+
+  id == group or (0 < id < @categories.size and @holds(group, @categories[id].parent))
+}
+
+pub fn Tree.is_within(self, id: Id, group: Id) -> Bool {
+  claim result == @holds(group, id)
+
+  var next = id
+  while next > group {
+    invariant @holds(group, next) == @holds(group, id)
+
+    next = @categories[next].parent
+  }
+
+  next == group
+}
+
 // Returns the category, and then each group above it but the root, the nearest first.
 pub fn Tree.lineage(self, id: Id) -> List<Id> {
   var found = List<Id>(), next = id

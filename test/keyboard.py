@@ -13,6 +13,7 @@ HEADERS = {
     "codes": ("code", "parent", "title"),
     "index": ("phrase", "code"),
     "synonyms": ("region", "local", "standard"),
+    "notes": ("code", "words", "destination", "note"),
     "fillers": ("word",),
 }
 
