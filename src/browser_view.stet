@@ -4,14 +4,20 @@ import extra/tui { Run, Style }
 import ./app { Browser }
 import ./classification { Classification }
 import ./inquiry { Inquiry }
+import ./notes { Note }
+import ./search { Search }
 import ./tree { Id }
 
 const dim = Style { dim: true }
+const recommended = Style { color: :green }
+const warning = Style { color: :yellow }
 
 pub fn show(edit browser: Browser, book: Classification) {
   heard_words(browser.inquiry)
   candidate_list(edit browser, book)
-  if browser.selected_code() is some(code) { selection_details(book, code) }
+  if browser.selected_code() is some(code) {
+    selection_details(browser.inquiry.search.value, book, code)
+  }
 
   if ui.is_pressed(:enter, help: "choose") { browser.choose(book) }
   if ui.is_pressed(:right, help: "narrower") { browser.go_narrower(book) }
@@ -57,18 +63,51 @@ fn candidate_list(edit browser: Browser, book: Classification) {
 fn candidate_row(browser: Browser, book: Classification, code: Id) {
   arrow = if book.tree.is_group(code) { " →" } else { "" }
   ui.styled_text(
-    [Run { text: "{book.tree.name(code)}{arrow}" }, reason(browser.inquiry, code)],
+    [
+      Run { text: "{book.tree.name(code)}{arrow}" },
+      reason(browser.inquiry.search.value, book, code),
+    ],
     wraps: false,
   )
 }
 
-// Says why a candidate is in the list.
-fn reason(current: Inquiry, code: Id) -> Run {
-  found = current.search.match_for(code) else return Run { text: "" }
-  Run { text: "  {found.reason()}", style: dim }
+// Says why a candidate is in the list, or why it may not belong there.
+fn reason(found: Search, book: Classification, code: Id) -> Run {
+  if found.notes_excluding(book, code).first() is some(note) {
+    return Run { text: "  excluded: see {book.tree.code(note.destination)}", style: warning }
+  }
+
+  if found.note_sending_to(code) is some(note) {
+    return Run {
+      text: "  sent here by a note on {book.tree.code(note.category)}",
+      style: recommended,
+    }
+  }
+
+  Run {
+    text: if found.match_for(code) is some(entry) { "  {entry.reason()}" } else { "" },
+    style: dim,
+  }
 }
 
-fn selection_details(book: Classification, code: Id) {
-  groups = book.tree.lineage(book.tree.categories[code].parent).map(group => book.tree.name(group))
-  ui.label(if groups.is_empty() { " A top group" } else { " In {groups.join(" ‹ ")}" }, style: dim)
+fn selection_details(found: Search, book: Classification, code: Id) {
+  ui.column(padding: (1, 0), () => {
+    groups =
+      book.tree.lineage(book.tree.categories[code].parent).map(group => book.tree.name(group))
+    ui.label(if groups.is_empty() { "A top group" } else { "In {groups.join(" ‹ ")}" }, style: dim)
+
+    if found.note_sending_to(code) is some(note) {
+      ui.text(note_text(note, book), style: recommended)
+    }
+
+    note = found.notes_excluding(book, code).first() else return
+    ui.text(note_text(note, book), style: warning)
+    if note.is_contradicted(book.tree, found.notes, code) {
+      ui.text("The notes disagree, so ask which is the main work.", style: warning)
+    }
+  })
+}
+
+fn note_text(note: Note, book: Classification) -> Text {
+  "{book.tree.code(note.category)} → {book.tree.code(note.destination)}: {note.text}"
 }

@@ -8,7 +8,7 @@ fn index_of(rows: Str) -> (Index, Tree) {
 // Returns each code that the words find, with the phrase that found it.
 fn found(typed: Str) -> List<Text> {
   (index, codes) = index_of("pilot,13\npilot,12\npilot of boat,12\nboat deck hand,11\n")
-  index.find(words.split(typed)).map(each => "{codes.categories[each.code].code} {each.phrase}")
+  index.find(words.split(typed)).map(each => "{codes.code(each.code)} {each.phrase}")
 }
 
 test "a longer phrase comes first, and a tie stays in the index's order" {

@@ -1,7 +1,7 @@
 import ./sample
 
 fn Inquiry.codes(self, book: Classification) -> List<Text> {
-  @candidates.map(id => book.tree.categories[id].code)
+  @candidates.map(id => Text(book.tree.code(id)))
 }
 
 fn offered(typed: Str, region: Region? = none) -> List<Text> {

@@ -14,7 +14,7 @@ fn order(sends: [Str], listed: Str) -> Text {
   codes = small_tree()
   matched = notes_of(sends.map(pair => "{pair[..1]},word,{pair[1..]},why\n").join(""))
   ids = listed.char_list().map(code => codes.find("{code}") else panic("no {code}"))
-  offer(codes, matched, ids).map(id => codes.categories[id].code).join("")
+  offer(codes, matched, ids).map(id => codes.code(id)).join("")
 }
 
 test "a destination is added or moved above the category that excludes it" {

@@ -24,17 +24,23 @@ pub fn text(finished: Record, book: Classification) -> Text {
 
 fn describe_step(step: Step, book: Classification) -> List<Text> {
   match step {
-    :searched(found) => describe_search(found.value)
+    :searched(found) => describe_search(found.value, book)
     :opened(group) => ["Opened {book.tree.name(group)}"]
     :returned_to_matches => ["Went back to the matches"]
   }
 }
 
-fn describe_search(found: Search) -> List<Text> {
+fn describe_search(found: Search, book: Classification) -> List<Text> {
   place = if found.region is some(region) { " in {region}" } else { "" }
   var lines: List<Text> = ["Searched for \"{found.typed}\"{place}"]
   for synonym in found.synonyms {
     lines.push("Read the local name \"{synonym.local.text}\" as \"{synonym.standard.text}\"")
+  }
+
+  for note in found.notes {
+    lines.push(
+      "A note on {book.tree.code(note.category)} offered {book.tree.code(note.destination)}: {note.text}"
+    )
   }
 
   lines
@@ -44,6 +50,14 @@ fn describe_decision(finished: Record, book: Classification) -> List<Text> {
   var line = "Chose {book.tree.name(finished.code)}"
   if finished.search.match_for(finished.code) is some(found) {
     line.add(", found by {found.reason()}")
+  }
+
+  if finished.search.note_sending_to(finished.code) is some(note) {
+    line.add(", following the note on {book.tree.code(note.category)}")
+  }
+
+  for note in finished.search.notes_excluding(book, finished.code) {
+    line.add(", despite the note that sends it to {book.tree.code(note.destination)}")
   }
 
   if not finished.is_complete { line.add(", which has narrower codes") }

@@ -45,3 +45,15 @@ test "the route has each turn that she took, and a group is an incomplete code" 
     "  5. Chose 622 Fishery workers, which has narrower codes",
   ]
 }
+
+test "the route says whether she followed a note or went against it" {
+  book = sample.load()
+  current = Inquiry.new(book, "fishes for the family", none)
+  expect text(current.choose(book, current.candidates[0]), book).lines()[6..] == [
+    "  2. A note on 622 offered 6340: Fishing mainly to feed the household is subsistence work.",
+    `  3. Chose 6340 Subsistence fishers and gatherers, found by "fishes", following the note on 622`,
+  ]
+  expect text(current.choose(book, current.candidates[1]), book).ends_with(
+    "Chose 6222 River and lake fishers, found by \"fishes\", despite the note that sends it to 6340\n"
+  )
+}

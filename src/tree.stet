@@ -114,6 +114,8 @@ pub fn Tree.lineage(self, id: Id) -> List<Id> {
   found
 }
 
+pub fn Tree.code(self, id: Id) -> Str { @categories[id].code }
+
 // Returns the code and its title, as in "6222 River and lake fishers".
 pub fn Tree.name(self, id: Id) -> Text {
   category = @categories[id]

@@ -101,6 +101,21 @@ test "changing the region withdraws what the old one's synonyms found" {
   expect visit.press("{ask_for_region}{down}\r").text().contains("0 candidates")
 }
 
+test "the list shows what a note says, and the destination starts selected" {
+  keys = "fishes for the family\r"
+  expect selection_after(keys)
+    .contains("6340 Subsistence fishers and gatherers  sent here by a note on 622")
+  expect selection_after("{keys}{down}").contains("6222 River and lake fishers  excluded: see 6340")
+  screen = screen_after("{keys}{each("", down)}")
+  expect screen.contains("622 → 6340: Fishing mainly to feed") and not screen.contains("disagree")
+}
+
+test "it says so when notes send the words back and forth" {
+  screen = screen_after("fishes for the family and sells the catch\r")
+  expect screen.contains("The notes disagree")
+  expect screen.contains("excluded: see 6340") and screen.contains("excluded: see 6222")
+}
+
 test "no keys or clicks break the screen, whatever its size" (
   columns: u8,
   rows: u8,
