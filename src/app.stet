@@ -9,6 +9,7 @@ import ./tree { Id }
 pub data Browser {
   inquiry: Inquiry,
   selected: Size = 0,
+  marked: Set<Id> = Set(),
   // The record that she's being asked to confirm.
   proposed: Record? = none,
 }
@@ -79,6 +80,18 @@ pub fn App.confirm(edit self, take finished: Record) {
 
 pub fn Browser.selected_code(self) -> Id? { @inquiry.candidates.get(@selected) }
 
+pub fn Browser.toggle_mark(edit self) {
+  code = @selected_code() else return
+  if not @marked.add(code) { _ = @marked.swap_remove(code) }
+}
+
+pub fn Browser.is_comparing_marks(self) -> Bool { @marked.size >= 2 }
+
+// Returns the candidates that she's deciding between, which are all of them until she marks two.
+pub fn Browser.compared(self) -> List<Id> {
+  @inquiry.candidates.filter(code => not @is_comparing_marks() or @marked.has(code))
+}
+
 pub fn Browser.choose(edit self, book: Classification) {
   if @selected_code() is some(code) { @proposed = @inquiry.choose(book, code) }
 }
@@ -118,5 +131,6 @@ fn Browser.search_again(edit self, book: Classification, typed: Str, region: Reg
 
 fn Browser.start_new_list(edit self) {
   @selected = 0
+  @marked = Set()
   @proposed = none
 }

@@ -3,6 +3,7 @@ import extra/term_ui as ui
 import extra/tui { Run, Style }
 import ./app { Browser }
 import ./classification { Classification }
+import ./comparison_view
 import ./inquiry { Inquiry }
 import ./notes { Note }
 import ./search { Search }
@@ -17,11 +18,17 @@ pub fn show(edit browser: Browser, book: Classification) {
   candidate_list(edit browser, book)
   if browser.selected_code() is some(code) {
     selection_details(browser.inquiry.search.value, book, code)
+    comparison_view.show(browser, book)
   }
 
   if ui.is_pressed(:enter, help: "choose") { browser.choose(book) }
+  if ui.is_pressed(:char(' '), help: "mark") { browser.toggle_mark() }
   if ui.is_pressed(:right, help: "narrower") { browser.go_narrower(book) }
   if ui.is_pressed(:left, help: "broader") { browser.go_broader(book) }
+  if ui.is_pressed(:tab, help: "scroll the features") {
+    ui.focus(if ui.has_focus("features") { "candidates" } else { "features" })
+  }
+
   if ui.is_pressed(:char('t'), help: "top") { browser.open(book, tree.root) }
   if browser.inquiry.group is not none and ui.is_pressed(:escape, help: "matches") {
     browser.return_to_matches(book)
@@ -49,7 +56,7 @@ fn candidate_list(edit browser: Browser, book: Classification) {
     count.with_noun("candidate", "candidates")
   }
 
-  ui.panel(title, height: :fill, () => {
+  ui.panel(title, height: :weighted(2), () => {
     if count == 0 {
       return ui.text("Nothing in the index has these words. Try others, or browse from the top.")
     }
@@ -61,10 +68,11 @@ fn candidate_list(edit browser: Browser, book: Classification) {
 }
 
 fn candidate_row(browser: Browser, book: Classification, code: Id) {
+  mark = if browser.marked.has(code) { "●" } else { " " }
   arrow = if book.tree.is_group(code) { " →" } else { "" }
   ui.styled_text(
     [
-      Run { text: "{book.tree.name(code)}{arrow}" },
+      Run { text: "{mark} {book.tree.name(code)}{arrow}" },
       reason(browser.inquiry.search.value, book, code),
     ],
     wraps: false,

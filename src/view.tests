@@ -116,6 +116,47 @@ test "it says so when notes send the words back and forth" {
   expect screen.contains("excluded: see 6340") and screen.contains("excluded: see 6222")
 }
 
+// Returns the cells of the screen's row that begins with `name`.
+fn cells(screen: Str, name: Str) -> List<Text> {
+  line = screen.lines().first_where(each => each.starts_with("│ {name} ")) else return []
+  line.replace("│", "")
+    .split_text("  ")
+    .map(cell => Text(cell.trim()))
+    .filter(cell => not cell.is_empty())
+}
+
+test "the candidates' differences are side by side" {
+  screen = screen_after("boatman\r")
+  expect cells(screen, "Power") == ["Power", "Engine", "Engine", "Paddle or pole"]
+  expect cells(screen, "Earns") == ["Earns", "Wages", "Fares", "Fares"]
+}
+
+test "marking two candidates compares just those, until the list changes" {
+  keys = "boatman\r{down} {down} "
+  screen = screen_after(keys)
+  expect cells(screen, "Power") == ["Power", "Engine", "Paddle or pole"]
+    and cells(screen, "Earns") == []
+  expect screen_after("{keys} ").contains("How they differ")
+  expect not screen_after("{keys}t{escape}").contains("●")
+}
+
+test "the columns follow the selection" {
+  expect screen_after("fishing\r").contains("(1 to 3 of 4)")
+  screen = screen_after("fishing\r{down}{down}{down}")
+  expect screen.contains("(2 to 4 of 4)") and cells(screen, "Earns").last() == "Fees from visitors"
+}
+
+test "Tab scrolls features that don't fit, and then returns to the list" {
+  var visit = Visit.new((80, 14))
+  expect cells(visit.press("boatman\r").text(), "Power") == []
+  expect cells(visit.press("\t{down.repeat(9)}").text(), "Power") != []
+  expect ui.highlighted_text(visit.press("\t{down}")).contains("8352")
+}
+
+test "it says so if no feature tells the candidates apart" {
+  expect screen_after("pilot\rt").contains("No recorded feature tells these apart.")
+}
+
 test "no keys or clicks break the screen, whatever its size" (
   columns: u8,
   rows: u8,

@@ -14,6 +14,7 @@ HEADERS = {
     "index": ("phrase", "code"),
     "synonyms": ("region", "local", "standard"),
     "notes": ("code", "words", "destination", "note"),
+    "features": ("code", "feature", "value"),
     "fillers": ("word",),
 }
 
