@@ -24,12 +24,14 @@ pub fn parse(text: Str, codes: Tree, fillers: Set<Text>) -> Index {
   Index { entries }
 }
 
-// Finds each phrase that was heard whole, and each that has as many of the words as any other.
+// Finds each phrase that was heard whole. Part of a phrase counts only if no phrase has more of the
+// words and no whole one has as many, since every weak match makes the fallback broader.
 // Returns a code once, with its best phrase. Whole phrases come first, and then longer ones.
 pub fn Index.find(self, heard: [Text]) -> List<Match> {
   var matches = @entries.filter_map(entry => entry.compare(heard))
   most_heard = matches.map(found => found.heard).max() else return []
-  matches.retain(found => found.missing == 0 or found.heard == most_heard)
+  needs_parts = not matches.any(found => found.missing == 0 and found.heard == most_heard)
+  matches.retain(found => found.missing == 0 or (needs_parts and found.heard == most_heard))
   matches.sort_by(found => (found.missing, -found.heard))
 
   var seen = Set<Id>()

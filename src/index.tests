@@ -22,6 +22,10 @@ test "part of a phrase is enough, unless another phrase has more of the words" {
   expect found("deck hand, pilot") == ["13 pilot", "12 pilot", "11 boat deck hand"]
 }
 
+test "part of a phrase isn't offered beside a whole one that's as long" {
+  expect found("pilot, deck") == ["13 pilot", "12 pilot"]
+}
+
 test "a filler or an unknown word finds nothing" { expect found(each("of", "weaver", "")) == [] }
 
 test "a title finds its code, unless that's a group" {

@@ -10,8 +10,8 @@ fn offered(typed: Str, region: Region? = none) -> List<Text> {
 }
 
 test "a note's destination goes above the category that excludes the words" {
-  expect offered("fishing") == ["6222", "6223", "6340", "5113"]
-  expect offered("fishing for the family") == ["6340", "6222", "6223", "5113"]
+  expect offered("fishing") == ["6222", "6223", "6340"]
+  expect offered("fishing for the family") == ["6340", "6222", "6223"]
   expect offered("fishes in cages") == ["6221", "6222", "6340"]
 }
 

@@ -141,9 +141,9 @@ test "marking two candidates compares just those, until the list changes" {
 }
 
 test "the columns follow the selection" {
-  expect screen_after("fishing\r").contains("(1 to 3 of 4)")
-  screen = screen_after("fishing\r{down}{down}{down}")
-  expect screen.contains("(2 to 4 of 4)") and cells(screen, "Earns").last() == "Fees from visitors"
+  expect screen_after("fisher, porter\r").contains("(1 to 3 of 4)")
+  screen = screen_after("fisher, porter\r{down}{down}{down}")
+  expect screen.contains("(2 to 4 of 4)") and cells(screen, "Earns").last() == "Wages"
 }
 
 test "Tab scrolls features that don't fit, and then returns to the list" {
