@@ -96,6 +96,13 @@ pub fn Browser.choose(edit self, book: Classification) {
   if @selected_code() is some(code) { @proposed = @inquiry.choose(book, code) }
 }
 
+// Returns the record that she'd get by giving up now. A lone candidate has nothing to be confused
+// with.
+pub fn Browser.fallback(self, book: Classification) -> Record? {
+  undecided = @compared()
+  if undecided.size == 1 { none } else { @inquiry.fall_back(book, undecided) }
+}
+
 pub fn Browser.go_narrower(edit self, book: Classification) {
   if @selected_code() is some(code) and book.tree.is_group(code) { @open(book, code) }
 }

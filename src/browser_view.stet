@@ -4,8 +4,9 @@ import extra/tui { Run, Style }
 import ./app { Browser }
 import ./classification { Classification }
 import ./comparison_view
-import ./inquiry { Inquiry }
+import ./inquiry { Inquiry, Record }
 import ./notes { Note }
+import ./record
 import ./search { Search }
 import ./tree { Id }
 
@@ -19,6 +20,11 @@ pub fn show(edit browser: Browser, book: Classification) {
   if browser.selected_code() is some(code) {
     selection_details(browser.inquiry.search.value, book, code)
     comparison_view.show(browser, book)
+  }
+
+  if browser.fallback(book) is some(finished) {
+    fallback_line(browser, book, finished)
+    if ui.is_pressed(:char('u')) { browser.proposed = finished }
   }
 
   if ui.is_pressed(:enter, help: "choose") { browser.choose(book) }
@@ -118,4 +124,15 @@ fn selection_details(found: Search, book: Classification, code: Id) {
 
 fn note_text(note: Note, book: Classification) -> Text {
   "{book.tree.code(note.category)} → {book.tree.code(note.destination)}: {note.text}"
+}
+
+fn fallback_line(browser: Browser, book: Classification, finished: Record) {
+  count = browser.compared().size
+  question = if count == 0 { "Nothing fits?" } else { "Can't tell these {count} apart?" }
+  ui.styled_text([
+    Run { text: " {question} " },
+    Run { text: "u", style: Style { bold: true } },
+    Run { text: " gives an incomplete record: " },
+    Run { text: record.code_name(finished, book), style: warning },
+  ])
 }

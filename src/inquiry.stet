@@ -22,14 +22,19 @@ pub type Inquiry {
       and identical(@route[..(old @route).size], old @route)
   }
 
+// A `fallback` has the candidates that she couldn't tell apart, and has none if nothing was found.
+pub type Decision = chosen | fallback(List<Id>)
+
 // How an inquiry ended. `search` is the last one.
 pub type Record {
   pub readonly code: Id,
+  pub readonly decision: Decision,
   pub readonly is_complete: Bool,
   pub readonly original_words: Text,
   pub readonly search: Frozen<Search>,
   pub readonly route: List<Step>,
 }
+  claim if @decision is :fallback(_) { not @is_complete }
 
 pub fn Inquiry.new(book: Classification, typed: Str, region: Region?) -> Inquiry {
   claim result.original_words == typed
@@ -74,7 +79,30 @@ pub fn Inquiry.choose(self, book: Classification, code: Id) -> Record {
 
   Record {
     code,
+    decision: :chosen,
     is_complete: not book.tree.is_group(code),
+    original_words: @original_words,
+    search: @search,
+    route: @route,
+  }
+}
+
+pub fn Inquiry.fall_back(self, book: Classification, undecided: [Id]) -> Record {
+  require every code in undecided { code < book.tree.categories.size }
+  claim not result.is_complete
+  claim every code in undecided { book.tree.holds(result.code, code) }
+  claim every group: Id {
+    if not undecided.is_empty() and undecided.all(code => book.tree.holds(group, code)) {
+      book.tree.holds(group, result.code)
+    }
+  }
+
+  claim result.original_words == @original_words and identical(result.route, @route)
+
+  Record {
+    code: book.tree.shared_parent(undecided),
+    decision: :fallback(undecided),
+    is_complete: false,
     original_words: @original_words,
     search: @search,
     route: @route,

@@ -3,11 +3,12 @@ import printf
 import ./classification { Classification }
 import ./inquiry { Record, Step }
 import ./search { Search }
+import ./tree { Id }
 
 // Returns the record's lines, each of which ends in a line break.
 pub fn text(finished: Record, book: Classification) -> Text {
   var lines: List<Text> = [
-    "Code:    {book.tree.name(finished.code)}",
+    "Code:    {code_name(finished, book)}",
     "Status:  {if finished.is_complete { "complete" } else { "INCOMPLETE" }}",
     "Words:   {finished.original_words}",
     "Region:  {finished.search.region else "none"}",
@@ -15,11 +16,15 @@ pub fn text(finished: Record, book: Classification) -> Text {
   ]
 
   var steps = finished.route.flat_map(step => describe_step(step, book))
-  steps.append(describe_decision(finished, book))
+  steps.push(describe_decision(finished, book))
   for position, step in steps { lines.push("  {position + 1}. {step}") }
 
   // What was typed or loaded mustn't be able to add a line, or to command the terminal.
   lines.map(line => "{printf.replace_control_chars(line)}\n").join("")
+}
+
+pub fn code_name(finished: Record, book: Classification) -> Text {
+  if finished.code == tree.root { "no code" } else { book.tree.name(finished.code) }
 }
 
 fn describe_step(step: Step, book: Classification) -> List<Text> {
@@ -46,7 +51,26 @@ fn describe_search(found: Search, book: Classification) -> List<Text> {
   lines
 }
 
-fn describe_decision(finished: Record, book: Classification) -> List<Text> {
+fn describe_decision(finished: Record, book: Classification) -> Text {
+  match finished.decision {
+    :chosen => describe_choice(finished, book)
+    :fallback(undecided) => describe_fallback(undecided, finished.code, book)
+  }
+}
+
+fn describe_fallback(undecided: [Id], parent: Id, book: Classification) -> Text {
+  if undecided.is_empty() { return "Found no candidates" }
+  codes = undecided.map(code => book.tree.code(code)).join(", ")
+  outcome = if parent == tree.root {
+    "and they share no parent"
+  } else {
+    "so fell back to {book.tree.code(parent)}"
+  }
+
+  "Couldn't tell {codes} apart, {outcome}"
+}
+
+fn describe_choice(finished: Record, book: Classification) -> Text {
   var line = "Chose {book.tree.name(finished.code)}"
   if finished.search.match_for(finished.code) is some(found) {
     line.add(", found by {found.reason()}")
@@ -61,5 +85,5 @@ fn describe_decision(finished: Record, book: Classification) -> List<Text> {
   }
 
   if not finished.is_complete { line.add(", which has narrower codes") }
-  [line]
+  line
 }

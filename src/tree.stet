@@ -103,6 +103,55 @@ pub fn Tree.is_within(self, id: Id, group: Id) -> Bool {
   next == group
 }
 
+// Returns the nearest category that holds all of these. That's one of them if it holds the rest,
+// and it's the root if they're in different top groups, or there are none.
+pub fn Tree.shared_parent(self, ids: [Id]) -> Id {
+  require every id in ids { id < @categories.size }
+  claim result < @categories.size
+  claim every id in ids { @holds(result, id) }
+  claim if ids.is_empty() {
+    result == root
+  } else {
+    every group: Id {
+      if ids.all(id => @holds(group, id)) { @holds(group, result) }
+    }
+  }
+
+  var shared = ids.first() else return root
+  for at, id in ids {
+    invariant shared < @categories.size
+    invariant every group: Id {
+      @holds(group, shared)
+        == (@holds(group, ids[0]) and every done in ids[..at] { @holds(group, done) })
+    }
+
+    shared = @meeting_point(shared, id)
+  }
+
+  shared
+}
+
+// Returns where the ways up from two categories meet.
+fn Tree.meeting_point(self, first: Id, second: Id) -> Id {
+  require first < @categories.size, second < @categories.size
+  claim result < @categories.size
+  claim every group: Id {
+    @holds(group, result) == (@holds(group, first) and @holds(group, second))
+  }
+
+  var a = first, b = second
+  while a != b {
+    invariant a < @categories.size and b < @categories.size
+    invariant every group: Id {
+      (@holds(group, a) and @holds(group, b)) == (@holds(group, first) and @holds(group, second))
+    }
+
+    if a > b { a = @categories[a].parent } else { b = @categories[b].parent }
+  }
+
+  a
+}
+
 // Returns the category, and then each group above it but the root, the nearest first.
 pub fn Tree.lineage(self, id: Id) -> List<Id> {
   var found = List<Id>(), next = id

@@ -23,3 +23,16 @@ test "codes that don't make a tree are refused" {
   expect tree_of("1,,A\n2,3,B\n3,2,C\n") fails mistake(3, "the parents of 2 go round in a circle")
   expect tree_of("1,,\n") fails mistake(2, "the title column is blank")
 }
+
+// Each code is one letter, and the root's is empty.
+fn shared(letters: Str) -> Text {
+  tree = tree_of("a,,A\nb,a,B\nc,b,C\nd,b,D\ne,a,E\nf,,F\n")
+  ids = letters.char_list().map(code => tree.find("{code}") else panic("no {code}"))
+  tree.code(tree.shared_parent(ids))
+}
+
+test "the shared parent is the nearest group that holds every code" {
+  expect shared("cd") == "b" and shared("ce") == "a" and shared("cde") == "a"
+  expect shared("cb") == "b" and shared("bc") == "b" and shared("cc") == "c"
+  expect shared("cdf") == "" and shared("") == ""
+}

@@ -157,6 +157,43 @@ test "it says so if no feature tells the candidates apart" {
   expect screen_after("pilot\rt").contains("No recorded feature tells these apart.")
 }
 
+// Returns the record that's confirmed after these keys.
+fn record_after(keys: Str) -> Text {
+  var visit = Visit.new()
+  _ = visit.press("{keys}p")
+  record.text(visit.state.confirmed else panic("nothing was confirmed"), visit.book)
+}
+
+test "u falls back to the candidates' nearest shared parent" {
+  expect screen_after("fisher\r")
+    .contains("Can't tell these 3 apart? u gives an incomplete record: 6 Farming")
+  printed = record_after("fisher\ru")
+  expect printed.starts_with(
+    "Code:    6 Farming, forestry and fishery workers\nStatus:  INCOMPLETE\n"
+  )
+  expect printed.ends_with("2. Couldn't tell 6222, 6223, 6340 apart, so fell back to 6\n")
+}
+
+test "marks narrow the fallback, once there are two" {
+  expect record_after("fisher\r {down} u")
+    .starts_with("Code:    622 Fishery workers\nStatus:  INCOMPLETE")
+  expect record_after("fisher\r u").starts_with("Code:    6 Farming")
+}
+
+test "with no shared parent, or no candidates, the words still print" {
+  apart = record_after("boatman\ru")
+  expect apart.starts_with("Code:    no code\nStatus:  INCOMPLETE\nWords:   boatman\n")
+  expect apart.ends_with("8351, 8352, 9331 apart, and they share no parent\n")
+  unknown = record_after("astronaut\ru")
+  expect unknown.starts_with("Code:    no code\nStatus:  INCOMPLETE\nWords:   astronaut\n")
+  expect unknown.ends_with("2. Found no candidates\n")
+}
+
+test "a lone candidate has no fallback" {
+  screen = screen_after("trawler\ru")
+  expect screen.contains("1 candidate") and not screen.contains("incomplete")
+}
+
 test "no keys or clicks break the screen, whatever its size" (
   columns: u8,
   rows: u8,
