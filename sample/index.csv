@@ -45,6 +45,7 @@ fishes,6340
 fishing,6340
 catch* fish,6340
 hunt*,6340
+gather* shellfish,6340
 build* boat*,7115
 build* canoe*,7115
 caulk*,7115

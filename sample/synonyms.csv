@@ -6,7 +6,7 @@ Upper River,roceiro,garden plot farmer
 Upper River,seringueiro,rubber tapper
 Upper River,moço de convés,deckhand
 Upper River,rabeteiro,drives a motor canoe
-Estuary,mariscador,subsistence gatherer
+Estuary,mariscador,gathers shellfish
 Estuary,catraieiro,ferryman
 Estuary,peconheiro,gathers acai
 Estuary,calafate,caulker

@@ -4,6 +4,7 @@ import ./notes
 import ./search { Search }
 import ./synonyms { Region }
 import ./tree { Id }
+import ./words
 
 pub type Step = searched(Frozen<Search>) | opened(Id) | returned_to_matches
 
@@ -36,8 +37,18 @@ pub type Record {
 }
   claim if @decision is :fallback(_) { not @is_complete }
 
+// Whether each note that matches `typed` has its destination on offer, and in the right place.
+pub spec fn Inquiry.follows_notes(self, book: Classification, typed: Str) -> Bool {
+  notes.are_obeyed(book.tree, @search.notes, @candidates) and every note in book.notes {
+    if note.matches(words.split(typed)) {
+      @search.notes.has(note) and @candidates.has(note.destination)
+    }
+  }
+}
+
 pub fn Inquiry.new(book: Classification, typed: Str, region: Region?) -> Inquiry {
   claim result.original_words == typed
+  claim result.follows_notes(book, typed)
 
   found = Frozen.of(search.run(book, typed, region))
   var started = Inquiry { original_words: typed, search: found }
@@ -46,11 +57,14 @@ pub fn Inquiry.new(book: Classification, typed: Str, region: Region?) -> Inquiry
 }
 
 pub fn Inquiry.search_again(edit self, book: Classification, typed: Str, region: Region?) {
+  claim @follows_notes(book, typed)
+
   @search = Frozen.of(search.run(book, typed, region))
   @show_matches(book, :searched(@search))
 }
 
 pub fn Inquiry.open(edit self, book: Classification, group: Id) {
+  claim every child in book.tree.categories[group].children { @candidates.has(child) }
   claim notes.are_obeyed(book.tree, @search.notes, @candidates)
 
   @group = group

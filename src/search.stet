@@ -18,6 +18,13 @@ pub data Search {
 pub fn run(book: Classification, typed: Str, region: Region?) -> Search {
   claim result.typed == typed and result.region == region
   claim every synonym in result.synonyms { synonym.region == region }
+  claim every synonym in book.synonyms.all {
+    if synonym.region == region and synonym.is_said_in(words.split(typed)) {
+      result.synonyms.has(synonym)
+    }
+  }
+
+  claim every note in result.notes { book.notes.has(note) }
   claim every note in book.notes {
     if note.matches(words.split(typed)) { result.notes.has(note) }
   }

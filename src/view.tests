@@ -210,3 +210,23 @@ test "no keys or clicks break the screen, whatever its size" (
     }
   }
 }
+
+test "whatever she presses, a record has her first words and is complete only for a detailed code" (
+  choices: List<u8>,
+) {
+  var visit = Visit.new()
+  _ = visit.press("Fisher, for the FAMILY\r")
+  for choice in choices.first_items(40) {
+    events = visit.session.active_events().filter(event => event is not :key(:char('n' | 'p'), _))
+    visit.session.send_event(events[choice % events.size])
+    _ = visit.press("")
+    expect visit.state.confirmed is none
+    finished = visit.state.browser?.proposed else continue
+    lines = record.text(finished, visit.book).lines().map(line => Text(line))
+    expect lines[2] == "Words:   Fisher, for the FAMILY"
+    expect lines[5] == `  1. Searched for "Fisher, for the FAMILY"`
+
+    // The sample's detailed codes are those that have four digits.
+    expect (lines[1] == "Status:  complete") == (visit.book.tree.code(finished.code).size == 4)
+  }
+}
