@@ -87,7 +87,8 @@ fn run(options: Options) -> ui.Ending {
     finished = state.confirmed.take() else return ending
     print_record(finished, book)
     if ending is :interrupted { return ending }
-    state.notice = "Printed {record.code_name(finished, book)}{if finished.is_complete { "" } else { " (incomplete)" }}"
+    remark = if finished.is_complete { "" } else { " (incomplete)" }
+    state.notice = "Printed {record.code_name(finished, book)}{remark}"
   }
 }
 

@@ -93,3 +93,12 @@ test "a region that isn't known is refused" {
   expect Log.lines
     == ["occufind: there's no region Hills; synonyms.csv has Upper River, Estuary, Lakes"]
 }
+
+test "a confirmed record is printed even if the terminal can't be put back" {
+  run_as_written()
+  Terminal.set_input_mode.answer_next(:done(:normal))
+  Terminal.set_input_mode.answer_next(:failed(:other))
+  Stdin.after(1s, "captain\r\rp")
+  Stdin.after(2s, quit)
+  expect main() == 0 and printed().size == 1
+}
