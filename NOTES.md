@@ -14,3 +14,20 @@
 5. My choice prints with the words that I first typed, and every step that I took.
 6. A choice that I confirmed is never lost in silence, and nothing prints that I didn't confirm.
 7. A classification with a mistake in it is refused with the file and the line, and is never half loaded.
+
+## Other rules
+- A code is a candidate if all the words of one of its phrases were heard. Part of a phrase counts only if no phrase has more of the words, and no whole one has as many.
+- The title of a code that has no narrower ones counts as a phrase.
+- Notes' destinations come first, then whole phrases with the longest first, and then parts of phrases. Ties keep the index's order.
+- Words are matched without grammar, so "doesn't sell fish" matches a note on "sell fish". An excluded code can still be chosen, and the route then says that it went against the note.
+- Notes match the latest search's words and their local meanings. In the tree, a destination appears only in lists that have a code which the note excludes.
+- A note whose destination is inside its own category is a mistake in the classification.
+- A local name's words have to be typed together and in order. Its meaning is added to the typed words and doesn't replace them, and isn't looked up as a local name again.
+- The regions are those that synonyms.csv names. She's asked for one at the start, unless `--region` gives it. It stays for the next person, and changing it searches the words again.
+- The comparison shows only the features that differ among the columns on the screen. A value that isn't recorded shows as "?", and counts as a difference.
+- Marks are dropped when the list changes.
+- If one undecided candidate holds the others, it's the fallback. A lone candidate has no fallback. With no candidates, the words can be printed with no code, marked as incomplete.
+- The route keeps her detours, but not moves within a list or a record that she backed out of.
+- A control character in a record prints as U+FFFD.
+- If a record can't be written, it's shown on standard error and the program stops.
+- The program exits with 0 after Ctrl-Q, 130 after Ctrl-C, 2 for a command line that it can't parse, and 1 for any other failure, including an unknown region.
