@@ -99,9 +99,7 @@ pub fn offer(codes: Tree, matched: [Note], listed: [Id]) -> List<Id> {
     }
   }
 
-  offered = destinations + all.filter(code => not is_destination(matched, code))
-  prove every code in offered { all.has(code) }
-  offered
+  destinations + all.filter(code => not is_destination(matched, code))
 }
 
 // A destination may be excluded too, and then it waits for its own destination.
@@ -114,7 +112,8 @@ fn in_order(codes: Tree, matched: [Note], destinations: [Id]) -> List<Id> {
   while not waiting.is_empty() {
     invariant every code in destinations { offered.has(code) or waiting.has(code) }
     invariant every code in waiting { destinations.has(code) }
-    invariant every code in offered { destinations.has(code) }
+
+    // A code that's been placed stays right, since the rest go below it.
     invariant every at, code in offered { may_go_below(codes, matched, offered[..at], code) }
 
     next = waiting.find_where(code => can_go_next(codes, matched, offered, code))

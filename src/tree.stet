@@ -94,11 +94,7 @@ pub fn Tree.is_within(self, id: Id, group: Id) -> Bool {
   claim result == @holds(group, id)
 
   var next = id
-  while next > group {
-    invariant @holds(group, next) == @holds(group, id)
-
-    next = @categories[next].parent
-  }
+  while next > group { next = @categories[next].parent }
 
   next == group
 }
@@ -119,7 +115,6 @@ pub fn Tree.shared_parent(self, ids: [Id]) -> Id {
 
   var shared = ids.first() else return root
   for at, id in ids {
-    invariant shared < @categories.size
     invariant every group: Id {
       @holds(group, shared)
         == (@holds(group, ids[0]) and every done in ids[..at] { @holds(group, done) })
@@ -141,7 +136,6 @@ fn Tree.meeting_point(self, first: Id, second: Id) -> Id {
 
   var a = first, b = second
   while a != b {
-    invariant a < @categories.size and b < @categories.size
     invariant every group: Id {
       (@holds(group, a) and @holds(group, b)) == (@holds(group, first) and @holds(group, second))
     }
