@@ -20,7 +20,7 @@
 - The title of a code that has no narrower ones counts as a phrase.
 - Notes' destinations come first, then whole phrases with the longest first, and then parts of phrases. Ties keep the index's order.
 - Words are matched without grammar, so "doesn't sell fish" matches a note on "sell fish". An excluded code can still be chosen, and the route then says that it went against the note.
-- Notes match the latest search's words and their local meanings. In the tree, a destination appears only in lists that have a code which the note excludes.
+- Notes match the latest search's words and their local meanings. In the tree, a destination is added only to lists that have a code which the note excludes.
 - A note whose destination is inside its own category is a mistake in the classification.
 - A local name's words have to be typed together and in order. Its meaning is added to the typed words and doesn't replace them, and isn't looked up as a local name again.
 - The regions are those that synonyms.csv names. She's asked for one at the start, unless `--region` gives it. It stays for the next person, and changing it searches the words again.

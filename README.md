@@ -46,7 +46,7 @@ Case, accents and punctuation don't count, and neither does the order of a phras
 
 ## What's proved
 - A search offers the destination of every note that matches the typed words. In each list that a search or browsing makes, the destination is above the excluding category and every code in it. The exception is notes that lead in a circle, where it's only proved to be in the list.
-- A search applies every synonym of its region that was typed, and none from another region.
+- A search picks out every synonym of its region that was typed, and none from another region. That only those affect the candidates is only tested.
 - The fallback is the nearest category that holds all the undecided candidates, and is never complete. A chosen code is complete exactly when the tree lists no narrower codes for it.
 - Searching again or browsing never changes the first words or an earlier step of the route, and the record is handed both as they are.
 
