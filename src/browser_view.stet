@@ -129,10 +129,13 @@ fn note_text(note: Note, book: Classification) -> Text {
 fn fallback_line(browser: Browser, book: Classification, finished: Record) {
   count = browser.compared().size
   question = if count == 0 { "Nothing fits?" } else { "Can't tell these {count} apart?" }
-  ui.styled_text([
-    Run { text: " {question} " },
-    Run { text: "u", style: Style { bold: true } },
-    Run { text: " gives an incomplete record: " },
-    Run { text: record.code_name(finished, book), style: warning },
-  ])
+  ui.styled_text(
+    [
+      Run { text: " {question} " },
+      Run { text: "u", style: Style { bold: true } },
+      Run { text: " gives an incomplete record: " },
+      Run { text: record.code_name(finished, book), style: warning },
+    ],
+    wraps: false,
+  )
 }
