@@ -15,17 +15,21 @@ pub data Classification {
   features: Features,
 }
 
-// `read_file` returns the text of the file that has a name.
-pub fn load<E>(read_file: fn(Str) -> Text fails E) -> Classification {
-  codes = tree.parse(read_file("codes.csv"))
-  fillers = parse_fillers(read_file("fillers.csv"))
+// `read_file` returns the bytes of the file that has a name.
+pub fn load<E>(read_file: fn(Str) -> List<u8> fails E) -> Classification {
+  codes = tree.parse(read_text("codes.csv", read_file))
+  fillers = parse_fillers(read_text("fillers.csv", read_file))
   Classification {
     tree: codes,
-    index: index.parse(read_file("index.csv"), codes, fillers),
-    synonyms: synonyms.parse(read_file("synonyms.csv")),
-    notes: notes.parse(read_file("notes.csv"), codes, fillers),
-    features: features.parse(read_file("features.csv"), codes),
+    index: index.parse(read_text("index.csv", read_file), codes, fillers),
+    synonyms: synonyms.parse(read_text("synonyms.csv", read_file)),
+    notes: notes.parse(read_text("notes.csv", read_file), codes, fillers),
+    features: features.parse(read_text("features.csv", read_file), codes),
   }
+}
+
+fn read_text<E>(name: Str, read_file: fn(Str) -> List<u8> fails E) -> Text {
+  sheet.decode(name, read_file(name))
 }
 
 fn parse_fillers(text: Str) -> Set<Text> {

@@ -29,7 +29,7 @@ const time_to_stop = 5s
 type Failure { message: LogLine }
 
 fn load(folder: Path) -> Classification {
-  classification.load(name => io.read_text("{folder}/{name}")) catch e {
+  classification.load(name => io.read("{folder}/{name}")) catch e {
     message: LogLine = match e {
       io.Error(problem) => "can't read the classification: {problem}"
       sheet.Mistake(at) => system.unquoted_line("{at.file}, line {at.line}: {at.message}")

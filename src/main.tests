@@ -78,6 +78,12 @@ test "a mistake in the classification is reported with its file and line" {
   expect main() == 1 and Log.lines == ["occufind: codes.csv, line 2: there's no code 2"]
 }
 
+test "a byte that isn't UTF-8 is reported with its file and line" {
+  run_as_written()
+  Fs.files["sample/index.csv"] = concat(["phrase,code\npilot,3152\ncaf", [0xe9], ",5212\n"])
+  expect main() == 1 and Log.lines == ["occufind: index.csv, line 3: the text isn't UTF-8"]
+}
+
 test "every file has to be there" {
   run_as_written()
   (name, _) = sample.files[each(0..sample.files.size)]

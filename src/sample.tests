@@ -7,7 +7,7 @@ pub const files = embed "../sample/"
 pub fn load() -> Classification {
   classification.load(wanted => {
     (_, bytes) = files.first_where(((name, _)) => name == wanted) else panic("no {wanted}")
-    bytes.utf8_lossy()
+    copy bytes
   }) catch e {
     panic("{e}")
   }

@@ -7,6 +7,20 @@ pub data Mistake { file: Text, line: Int, message: Text }
 
 pub type Row { file: Text, line: Int, cells: Map<Text, Text> }
 
+// Returns a file's text. A file in another encoding is refused at its first line that isn't UTF-8.
+pub fn decode(file: Str, bytes: [u8]) -> Text {
+  claim succeeds == is_utf8(bytes)
+  claim if succeeds { result.bytes == bytes }
+  claim if fails Mistake(at) {
+    at.file == file and bytes.parts('\n').find_where(line => not is_utf8(line)) == at.line - 1
+  }
+
+  if bytes.utf8() is some(text) { return text }
+  at = bytes.split('\n').list().find_where(line => line.utf8() is none)
+    else panic("lines of UTF-8 join into UTF-8")
+  fail Mistake { file, line: at + 1, message: "the text isn't UTF-8" }
+}
+
 // Returns the rows that aren't blank. The header has to name each of `columns`, in any order.
 pub fn rows(file: Str, text: Str, columns: [Str]) -> List<Row> {
   read_rows(file, text, columns) catch csv.ParseError(e) {

@@ -19,3 +19,13 @@ test "a mistake says which line it's on" {
 test "no text makes the reader panic" (text: Text) {
   _ = titles("code,title\n{text}") catch _ { [] }
 }
+
+test "a file that isn't UTF-8 is refused at the first line that isn't" {
+  // These are a Latin-1 "é", a character that's cut off, and the start of a UTF-16 file.
+  bad = each(concat(["caf", [0xe9]]), concat([[0xe2, 0x82]]), concat([[0xff, 0xfe]]))
+  expect decode("x.csv", bad) fails mistake(1, "the text isn't UTF-8")
+  expect decode("x.csv", concat(["açaí\r\n\n\"a\nb\",", bad, each("", "\n"), bad])) fails mistake(
+    4,
+    "the text isn't UTF-8",
+  )
+}
