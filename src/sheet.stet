@@ -33,7 +33,7 @@ fn read_rows(file: Str, text: Str, columns: [Str]) -> List<Row> {
   reader.rename_columns(name => unicode.name_key(name))
   for column in columns {
     if not reader.names.any(name => name == column) {
-      fail Mistake { file, line: 1, message: "there's no column called {column}" }
+      fail Mistake { file, line: reader.line, message: "there's no column called {column}" }
     }
   }
 

@@ -11,6 +11,7 @@ test "a spreadsheet's export is read" {
 
 test "a mistake says which line it's on" {
   expect titles("code,name\n") fails mistake(1, "there's no column called title")
+  expect titles("\n\ncode,name\n") fails mistake(3, "there's no column called title")
   expect titles("") fails mistake(1, "there's no column called code")
   expect titles("code,title\n1,a\n\n2, \n") fails mistake(4, "the title column is blank")
   expect titles("code,title\n1,a\n2,b,c\n") fails Mistake { line: 3, .. }

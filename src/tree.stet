@@ -36,13 +36,19 @@ pub fn parse(text: Str) -> Tree {
   }
 
   for row in rows {
-    code = row.required("code")
-    if tree.find(code) is none {
-      fail row.mistake("the parents of {code} go round in a circle")
-    }
+    if tree.find(row.required("code")) is none { fail circle_above(row, rows) }
   }
 
   tree
+}
+
+// A row that was left out of the tree is in a circle or below one, where it may be sound itself.
+fn circle_above(left_out: Row, rows: [Row]) -> sheet.Mistake {
+  by_code = Map.of(rows, row => (row.required("code"), row))
+  var code = left_out.required("code"), seen = Set<Text>()
+  while seen.add(code) { code = by_code[code].required("parent") }
+
+  by_code[code].mistake("the parents of {code} go round in a circle")
 }
 
 // The top groups are under the root's code, which is empty.

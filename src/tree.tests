@@ -36,3 +36,10 @@ test "the shared parent is the nearest group that holds every code" {
   expect shared("cb") == "b" and shared("bc") == "b" and shared("cc") == "c"
   expect shared("cdf") == "" and shared("") == ""
 }
+
+test "a circle is reported at one of its own rows, and not at a sound one below it" {
+  expect tree_of("5,4,E\n4,2,D\n1,,A\n2,3,B\n3,2,C\n") fails mistake(
+    5,
+    "the parents of 2 go round in a circle",
+  )
+}

@@ -1,0 +1,51 @@
+import ./sample
+import ./sheet { Mistake }
+
+fn sample_lines(file: Str) -> List<Text> {
+  sample.read_file(file).utf8_lossy().lines().map(line => Text(line))
+}
+
+// Loads the sample with one line of a file replaced.
+fn load_with(file: Str, line: Int, replacement: [u8]) -> Classification {
+  var lines = sample_lines(file).map(text => copy text.bytes)
+  lines[line - 1] = copy replacement
+  load(name => if name == file { lines.join("\n") } else { sample.read_file(name) })
+}
+
+test "damage at the start, the middle or the end of any file is refused with its line" {
+  (file, _) = sample.files[each(0..sample.files.size)]
+  lines = sample_lines(file)
+  line = each(1, 2, lines.size / 2, lines.size)
+  damage = each(concat([[0xe9]]), concat(["a\"b"]), concat(["\ra"]))
+  expect load_with(file, line, concat([lines[line - 1], damage])) fails Mistake(at)
+    and at.file == file
+    and at.line == line
+}
+
+test "a last row with a cell that's blank or one too many is refused, and not skipped" {
+  (file, _) = sample.files[each(0..sample.files.size)]
+  lines = sample_lines(file)
+  var cells = lines[lines.size - 1].split(',').map(cell => Text(cell))
+  column = each(0..=cells.size)
+
+  // A blank parent makes a top group, and a row that's all blank is no row.
+  if (file == "codes.csv" and column == 1) or (cells.size == 1 and column == 0) { return }
+  if column == cells.size { cells.push("extra") } else { cells[column] = " " }
+  expect load_with(file, lines.size, cells.join(",")) fails Mistake(at)
+    and at.file == file
+    and at.line == lines.size
+}
+
+test "a code that isn't in the tree is refused wherever it's named" {
+  (file, row) = each(
+    ("codes.csv", "1,404,Title"),
+    ("index.csv", "phrase,404"),
+    ("notes.csv", "404,words,6,Why."),
+    ("notes.csv", "6,words,404,Why."),
+    ("features.csv", "404,Where,Docks"),
+  )
+
+  last = sample_lines(file).size
+  expect load_with(file, last, row) fails Mistake(at)
+    and at == Mistake { file, line: last, message: "there's no code 404" }
+}
