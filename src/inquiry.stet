@@ -88,7 +88,7 @@ fn Inquiry.show_matches(edit self, book: Classification, step: Step) {
 pub fn Inquiry.choose(self, book: Classification, code: Id) -> Record {
   require code < book.tree.categories.size
   claim result.code == code
-  claim result.is_complete == book.tree.categories[code].children.is_empty()
+  claim result.is_complete == not book.tree.has_narrower(code)
   claim result.original_words == @original_words and identical(result.route, @route)
 
   Record {

@@ -13,6 +13,13 @@ pub type Tree { pub readonly categories: List<Category>, ids: Map<Text, Id> }
   claim @categories.size > 0
   // A parent comes before its children, so every way up ends at the root.
   claim every id in 1..@categories.size { @categories[id].parent < id }
+  // A category's children are exactly those that have it as their parent.
+  claim every id in 1..@categories.size { @categories[@categories[id].parent].children.has(id) }
+  claim every id, category in @categories {
+    every child in category.children {
+      0 < child < @categories.size and @categories[child].parent == id
+    }
+  }
 
 // Reads codes.csv, whose rows may be in any order.
 pub fn parse(text: Str) -> Tree {
@@ -86,7 +93,15 @@ pub fn Tree.named_in(self, row: Row, column: Str) -> Id {
   @find(code) else fail row.mistake("there's no code {code}")
 }
 
-pub fn Tree.is_group(self, id: Id) -> Bool { not @categories[id].children.is_empty() }
+pub spec fn Tree.has_narrower(self, group: Int) -> Bool {
+  any id in 1..@categories.size { @categories[id].parent == group }
+}
+
+pub fn Tree.is_group(self, id: Id) -> Bool {
+  claim result == @has_narrower(id)
+
+  not @categories[id].children.is_empty()
+}
 
 // Whether `id` is `group` itself, or is anywhere below it.
 pub spec fn Tree.holds(self, group: Int, id: Int) -> Bool {

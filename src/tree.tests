@@ -1,3 +1,4 @@
+import random
 import ./sheet { Mistake }
 
 fn tree_of(rows: Str) -> Tree { parse("code,parent,title\n{rows}") }
@@ -42,4 +43,27 @@ test "a circle is reported at one of its own rows, and not at a sound one below 
     5,
     "the parents of 2 go round in a circle",
   )
+}
+
+type Picks = List<u8> where 1 <= it.size <= 12
+
+test "the tree has each row's title and parent, whatever the order of the rows" (
+  picks: Picks,
+  seed: u64,
+) {
+  // The code n is below an earlier one, or is a top group.
+  parents = List.filled_by(picks.size, n => {
+    parent = picks[n] % (n + 1)
+    if parent == n { "" } else { "{parent}" }
+  })
+
+  var rows = List.filled_by(picks.size, n => "{n},{parents[n]},Title {n}\n"), rng = random.new(seed)
+  rng.shuffle(edit rows)
+  tree = tree_of(rows.join(""))
+  expect tree.categories.size == rows.size + 1
+  for n, parent in parents {
+    id = tree.find("{n}") else panic("no {n}")
+    expect tree.name(id) == "{n} Title {n}" and tree.code(tree.categories[id].parent) == parent
+    expect tree.is_group(id) == parents.has("{n}")
+  }
 }
