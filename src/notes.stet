@@ -20,7 +20,11 @@ pub fn parse(text: Str, codes: Tree, fillers: Set<Text>) -> List<Note> {
   })
 }
 
-pub fn Note.matches(self, heard: [Text]) -> Bool { @words.count_missing(heard) == 0 }
+pub fn Note.matches(self, heard: [Text]) -> Bool {
+  claim result == @words.is_all_in(heard)
+
+  @words.count_missing(heard) == 0
+}
 
 pub fn Note.excludes(self, codes: Tree, code: Id) -> Bool { codes.is_within(code, @category) }
 

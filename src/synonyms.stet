@@ -40,8 +40,14 @@ pub fn Synonyms.find_region(self, name: Str) -> Region? {
   @regions.first_where(region => unicode.name_key(region) == unicode.name_key(name))
 }
 
+spec fn Wording.appears_in(self, typed: [Text], start: Int) -> Bool {
+  every at, word in @words { typed.get(start + at) == word }
+}
+
 // A local name is a fixed expression, so its words have to be together and in order.
 pub fn Synonym.is_said_in(self, typed: [Text]) -> Bool {
+  claim result == any start in 0..=typed.size { @local.appears_in(typed, start) }
+
   size = @local.words.size
   for start in 0..=typed.size - size {
     if typed[start..start + size] == @local.words { return true }

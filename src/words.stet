@@ -38,14 +38,37 @@ pub fn Phrase.parse(text: Str, fillers: Set<Text>) -> Phrase? {
   Phrase { text, terms }
 }
 
+spec fn Term.stands_for(self, word: Text) -> Bool {
+  word == @letters or (@is_stem and appears_at(word.bytes, @letters.bytes, 0))
+}
+
+pub spec fn Phrase.is_all_in(self, heard: [Text]) -> Bool {
+  every term in @terms {
+    any word in heard { term.stands_for(word) }
+  }
+}
+
+pub spec fn Phrase.is_partly_in(self, heard: [Text]) -> Bool {
+  any term in @terms {
+    any word in heard { term.stands_for(word) }
+  }
+}
+
 fn Term.is_among(self, heard: [Text]) -> Bool {
+  claim result == any word in heard { @stands_for(word) }
+
   heard.any(word => if @is_stem { word.starts_with(@letters) } else { word == @letters })
 }
 
 pub fn Phrase.count_heard(self, heard: [Text]) -> Size {
+  claim (result > 0) == @is_partly_in(heard)
+  claim if @is_all_in(heard) { result > 0 }
+
   @terms.count(term => term.is_among(heard))
 }
 
 pub fn Phrase.count_missing(self, heard: [Text]) -> Size {
+  claim (result == 0) == @is_all_in(heard)
+
   @terms.count(term => not term.is_among(heard))
 }

@@ -28,3 +28,65 @@ test "only a stem matches the start of a word" {
 test "a phrase needs a word that isn't a filler" {
   expect Phrase.parse(each("", "*", " - ", "Of"), Set.of([Text("of")])) is none
 }
+
+// Each row is a way to write a word, and the word that it's compared as.
+table Spelling | written: Str         | word: Str {
+  fish         | "fish"               | "fish"
+  capitals     | "FISH"               | "fish"
+  longer       | "Fisher"             | "fisher"
+  inside       | "shellfish"          | "shellfish"
+  shorter      | "fi"                 | "fi"
+  accented     | "AÇAÍ"               | "acai"
+  combining    | "ac\u{327}ai\u{301}" | "acai"
+  digits       | "4x4"                | "4x4"
+  greek        | "Ψαράς"              | "ψαρασ"
+  filler       | "The"                | "the"
+  after_filler | "thermal"            | "thermal"
+}
+
+table Gap  | written: Str {
+  space    | " "
+  comma    | ", "
+  hyphen   | "-"
+  quote    | "’"
+  tab      | "\t"
+  no_break | "\u{a0}"
+  dash     | "—"
+}
+
+data Typed { spelling: Spelling, gap: Gap }
+data Listed { spelling: Spelling, has_star: Bool, gap: Gap }
+
+fn typed_text(typed: [Typed]) -> Text {
+  typed.map(word => "{word.spelling.written}{word.gap.written}").join("")
+}
+
+test "any spellings and punctuation give the same words" (typed: List<Typed>, lead: Gap?) {
+  expect split("{lead?.written else ""}{typed_text(typed)}")
+    == typed.map(word => Text(word.spelling.word))
+}
+
+test "a phrase counts its words as a plain model does" (listed: List<Listed>, typed: List<Typed>) {
+  text = listed
+    .map(term => "{term.spelling.written}{if term.has_star { "*" } else { "" }}{term.gap.written}")
+    .join("")
+
+  var heard = Set<(Text, Bool)>(), missing = Set<(Text, Bool)>()
+  for term in listed {
+    wanted = term.spelling.word
+    if wanted == "the" and not term.has_star { continue }
+    is_heard = typed.any(each => {
+      word = each.spelling.word
+      wanted == if term.has_star { word.first_bytes(wanted.size) } else { word }
+    })
+
+    edit found = if is_heard { heard } else { missing }
+    found.add((Text(wanted), term.has_star))
+  }
+
+  if heard.is_empty() and missing.is_empty() {
+    expect Phrase.parse(text, Set.of([Text("the")])) is none
+  } else {
+    expect counts(text, typed_text(typed)) == (heard.size, missing.size)
+  }
+}
