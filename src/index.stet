@@ -24,19 +24,46 @@ pub fn parse(text: Str, codes: Tree, fillers: Set<Text>) -> Index {
   Index { entries }
 }
 
+// Whether `matches` has the code of each phrase that was heard whole.
+pub spec fn Index.misses_none(self, heard: [Text], matches: [Match]) -> Bool {
+  every entry in @entries {
+    if entry.phrase.is_all_in(heard) { matches.any(found => found.code == entry.code) }
+  }
+}
+
+// Whether each of `matches` is the code of a phrase that was heard, at least in part.
+pub spec fn Index.accounts_for(self, heard: [Text], matches: [Match]) -> Bool {
+  every found in matches {
+    @entries.any(entry => entry.code == found.code and entry.phrase.is_partly_in(heard))
+  }
+}
+
 // Finds each phrase that was heard whole. Part of a phrase counts only if no phrase has more of the
 // words and no whole one has as many, since every weak match makes the fallback broader.
 // Returns a code once, with its best phrase. Whole phrases come first, and then longer ones.
 pub fn Index.find(self, heard: [Text]) -> List<Match> {
+  claim @misses_none(heard, result) and @accounts_for(heard, result)
+
   var matches = @entries.filter_map(entry => entry.compare(heard))
   most_heard = matches.map(found => found.heard).max() else return []
   needs_parts = not matches.any(found => found.missing == 0 and found.heard == most_heard)
   matches.retain(found => found.missing == 0 or (needs_parts and found.heard == most_heard))
   matches.sort_by(found => (found.missing, -found.heard))
+  first_for_each_code(matches)
+}
 
-  var seen = Set<Id>()
-  matches.retain(found => seen.add(found.code))
-  matches
+fn first_for_each_code(take matches: List<Match>) -> List<Match> {
+  claim every found in old matches { result.any(kept => kept.code == found.code) }
+  claim every found in result { (old matches).has(found) }
+
+  var seen = Set<Id>(), firsts = List<Match>()
+  for found in take matches {
+    invariant every code in seen { firsts.any(kept => kept.code == code) }
+
+    if seen.add(found.code) { firsts.push(found) }
+  }
+
+  firsts
 }
 
 fn Entry.compare(self, heard: [Text]) -> Match? {

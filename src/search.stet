@@ -15,16 +15,33 @@ pub data Search {
   notes: List<Note>,
 }
 
+// Whether the notes are exactly those that match what was heard, and the index's codes come from
+// that too. What was heard is the typed words, and the meanings of the region's own local names.
+pub spec fn Search.is_for(self, book: Classification, typed: Str, region: Region?) -> Bool {
+  heard = book.synonyms.heard(words.split(typed), region)
+  @typed == typed
+    and @region == region
+    and book.index.misses_none(heard, @matches)
+    and book.index.accounts_for(heard, @matches)
+    and every note in @notes { book.notes.has(note) and note.words.is_all_in(heard) }
+    and every note in book.notes {
+      if note.words.is_all_in(heard) { @notes.has(note) }
+    }
+}
+
 pub fn run(book: Classification, typed: Str, region: Region?) -> Search {
-  claim result.typed == typed and result.region == region
-  claim every synonym in result.synonyms { synonym.region == region }
+  claim result.is_for(book, typed, region)
+  claim every synonym in result.synonyms {
+    synonym.region == region and synonym.is_said_in(words.split(typed))
+  }
+
   claim every synonym in book.synonyms.all {
     if synonym.region == region and synonym.is_said_in(words.split(typed)) {
       result.synonyms.has(synonym)
     }
   }
 
-  claim every note in result.notes { book.notes.has(note) }
+  // A local name never hides a note that the typed words match.
   claim every note in book.notes {
     if note.matches(words.split(typed)) { result.notes.has(note) }
   }
@@ -41,10 +58,32 @@ pub fn run(book: Classification, typed: Str, region: Region?) -> Search {
   }
 }
 
+// A search gives the very same answer, whatever synonyms the other regions have.
+pub proof fn other_regions_change_nothing(
+  book: Classification,
+  other: Classification,
+  typed: Str,
+  region: Region?,
+) {
+  require identical(book.index, other.index), identical(book.notes, other.notes)
+  require identical(book.synonyms.of_region(region), other.synonyms.of_region(region))
+
+  claim identical(run(book, typed, region), run(other, typed, region))
+
+  typed_words = words.split(typed)
+  prove identical(
+    book.synonyms.applied_to(typed_words, region),
+    other.synonyms.applied_to(typed_words, region),
+  )
+}
+
 // Returns the codes that the index found, and the destination of every note.
 pub fn Search.codes(self) -> List<Id> {
   claim every found in @matches { result.has(found.code) }
   claim every note in @notes { result.has(note.destination) }
+  claim every code in result {
+    @matches.any(found => found.code == code) or @notes.any(note => note.destination == code)
+  }
 
   var codes = @matches.map(found => found.code)
   for note in @notes { codes.push_unique(note.destination) }

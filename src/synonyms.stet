@@ -56,8 +56,13 @@ pub fn Synonym.is_said_in(self, typed: [Text]) -> Bool {
   false
 }
 
+pub spec fn Synonyms.of_region(self, region: Region?) -> [Synonym] {
+  @all.filter(synonym => synonym.region == region)
+}
+
 // Returns the synonyms that some typed words call on. With no region there are none.
 pub fn Synonyms.applied_to(self, typed: [Text], region: Region?) -> List<Synonym> {
+  claim identical(result, @of_region(region).filter(synonym => synonym.is_said_in(typed)))
   claim every synonym in result {
     synonym.region == region and @all.has(synonym) and synonym.is_said_in(typed)
   }
@@ -69,9 +74,17 @@ pub fn Synonyms.applied_to(self, typed: [Text], region: Region?) -> List<Synonym
   @all.filter(synonym => synonym.region == region and synonym.is_said_in(typed))
 }
 
+// The typed words, and the meaning of each of the region's local names that's among them.
+pub spec fn Synonyms.heard(self, typed: [Text], region: Region?) -> [Text] {
+  typed + @of_region(region)
+    .filter(synonym => synonym.is_said_in(typed))
+    .flat_map(synonym => synonym.standard.words)
+}
+
 // Returns the words to look up. A synonym adds to what was typed and doesn't replace it, since the
 // speaker may have meant the word in its usual sense.
 pub fn with_meanings(typed: [Text], applied: [Synonym]) -> List<Text> {
+  claim result == typed + applied.flat_map(synonym => synonym.standard.words)
   claim every word in typed { result.has(word) }
   claim every synonym in applied {
     every word in synonym.standard.words { result.has(word) }
