@@ -13,9 +13,11 @@ pub type Inquiry {
   pub readonly search: Frozen<Search>,
   // The group of the tree that's open, or none if the search's matches are shown.
   pub readonly group: Id? = none,
-  pub readonly candidates: List<Id> = [],
-  pub readonly route: List<Step> = [],
+  pub readonly candidates: List<Id>,
+  pub readonly route: List<Step>,
 }
+  // Among the matches she's offered all that the search found, and nothing else.
+  claim if @group is none { @search.is_listed_by(@candidates) }
   // The first words are never replaced, and the route only grows.
   claim every method {
     @original_words == old @original_words
@@ -48,23 +50,35 @@ pub spec fn Inquiry.follows_notes(self, book: Classification, typed: Str) -> Boo
 
 pub fn Inquiry.new(book: Classification, typed: Str, region: Region?) -> Inquiry {
   claim result.original_words == typed
+  claim result.group is none and result.search.is_for(book, typed, region)
   claim result.follows_notes(book, typed)
 
   found = Frozen.of(search.run(book, typed, region))
-  var started = Inquiry { original_words: typed, search: found }
-  started.show_matches(book, :searched(found))
-  started
+  Inquiry {
+    original_words: typed,
+    search: found,
+    candidates: offer_matches(book, found.value),
+    route: [:searched(found)],
+  }
 }
 
 pub fn Inquiry.search_again(edit self, book: Classification, typed: Str, region: Region?) {
+  claim @group is none and @search.is_for(book, typed, region)
   claim @follows_notes(book, typed)
 
   @search = Frozen.of(search.run(book, typed, region))
-  @show_matches(book, :searched(@search))
+  @group = none
+  @candidates = offer_matches(book, @search.value)
+  @route.push(:searched(@search))
 }
 
 pub fn Inquiry.open(edit self, book: Classification, group: Id) {
+  claim @group == group and identical(@search, old @search)
   claim every child in book.tree.categories[group].children { @candidates.has(child) }
+  claim every code in @candidates {
+    book.tree.categories[group].children.has(code) or notes.is_destination(@search.notes, code)
+  }
+
   claim notes.are_obeyed(book.tree, @search.notes, @candidates)
 
   @group = group
@@ -73,16 +87,19 @@ pub fn Inquiry.open(edit self, book: Classification, group: Id) {
 }
 
 pub fn Inquiry.return_to_matches(edit self, book: Classification) {
-  @show_matches(book, :returned_to_matches)
-}
-
-fn Inquiry.show_matches(edit self, book: Classification, step: Step) {
+  claim @group is none and identical(@search, old @search)
   claim notes.are_obeyed(book.tree, @search.notes, @candidates)
-  claim every note in @search.notes { @candidates.has(note.destination) }
 
   @group = none
-  @candidates = notes.offer(book.tree, @search.notes, @search.codes())
-  @route.push(step)
+  @candidates = offer_matches(book, @search.value)
+  @route.push(:returned_to_matches)
+}
+
+fn offer_matches(book: Classification, found: Search) -> List<Id> {
+  claim notes.are_obeyed(book.tree, found.notes, result)
+  claim found.is_listed_by(result)
+
+  notes.offer(book.tree, found.notes, found.codes())
 }
 
 pub fn Inquiry.choose(self, book: Classification, code: Id) -> Record {

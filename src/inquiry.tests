@@ -32,3 +32,11 @@ test "notes apply in the tree too, wherever an excluded code is listed" {
   current.open(book, sample.id(book, "835"))
   expect current.codes(book) == ["8351", "8352"]
 }
+
+test "going back to the matches gives the list that the search gave" {
+  book = sample.load()
+  var current = Inquiry.new(book, "mariscador for the family", "Upper River")
+  current.open(book, sample.id(book, "835"))
+  current.return_to_matches(book)
+  expect current.codes(book) == ["6340", "6222", "6223"]
+}

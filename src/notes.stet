@@ -128,7 +128,7 @@ fn in_order(codes: Tree, matched: [Note], destinations: [Id]) -> List<Id> {
   offered
 }
 
-fn is_destination(matched: [Note], code: Id) -> Bool {
+pub fn is_destination(matched: [Note], code: Id) -> Bool {
   matched.any(note => note.destination == code)
 }
 

@@ -77,13 +77,17 @@ pub proof fn other_regions_change_nothing(
   )
 }
 
-// Returns the codes that the index found, and the destination of every note.
+// Whether `codes` has what the index found and the destination of every note, and nothing else.
+pub spec fn Search.is_listed_by(self, codes: [Id]) -> Bool {
+  @matches.all(found => codes.has(found.code))
+    and @notes.all(note => codes.has(note.destination))
+    and every code in codes {
+      @matches.any(found => found.code == code) or @notes.any(note => note.destination == code)
+    }
+}
+
 pub fn Search.codes(self) -> List<Id> {
-  claim every found in @matches { result.has(found.code) }
-  claim every note in @notes { result.has(note.destination) }
-  claim every code in result {
-    @matches.any(found => found.code == code) or @notes.any(note => note.destination == code)
-  }
+  claim @is_listed_by(result)
 
   var codes = @matches.map(found => found.code)
   for note in @notes { codes.push_unique(note.destination) }
