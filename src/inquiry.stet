@@ -18,6 +18,21 @@ pub type Inquiry {
 }
   // Among the matches she's offered all that the search found, and nothing else.
   claim if @group is none { @search.is_listed_by(@candidates) }
+  claim starts_with_words(@route, @original_words)
+  // The route's last step is the one that led to this list.
+  claim match @route.last() {
+    some(:searched(found)) => @group is none and identical(found, @search)
+    some(:opened(group)) => @group == group
+    some(:returned_to_matches) => @group is none
+    none => false
+  }
+  // Nothing changes without one more step, and the search only changes by a step that says so.
+  claim every method {
+    identical(self, old self) or @route.size == (old @route).size + 1
+  }
+  claim every method {
+    identical(@search, old @search) or @route.last() is some(:searched(_))
+  }
   // The first words are never replaced, and the route only grows.
   claim every method {
     @original_words == old @original_words
@@ -38,6 +53,17 @@ pub type Record {
   pub readonly route: List<Step>,
 }
   claim if @decision is :fallback(_) { not @is_complete }
+  claim starts_with_words(@route, @original_words)
+
+spec fn starts_with_words(route: [Step], typed: Str) -> Bool {
+  route.first() is some(:searched(found)) and found.typed == typed
+}
+
+pub spec fn Record.is_end_of(self, current: Inquiry) -> Bool {
+  @original_words == current.original_words
+    and identical(@route, current.route)
+    and identical(@search, current.search)
+}
 
 // Whether each note that matches `typed` has its destination on offer, and in the right place.
 pub spec fn Inquiry.follows_notes(self, book: Classification, typed: Str) -> Bool {
@@ -49,7 +75,7 @@ pub spec fn Inquiry.follows_notes(self, book: Classification, typed: Str) -> Boo
 }
 
 pub fn Inquiry.new(book: Classification, typed: Str, region: Region?) -> Inquiry {
-  claim result.original_words == typed
+  claim result.original_words == typed and result.route.size == 1
   claim result.group is none and result.search.is_for(book, typed, region)
   claim result.follows_notes(book, typed)
 
@@ -65,6 +91,7 @@ pub fn Inquiry.new(book: Classification, typed: Str, region: Region?) -> Inquiry
 pub fn Inquiry.search_again(edit self, book: Classification, typed: Str, region: Region?) {
   claim @group is none and @search.is_for(book, typed, region)
   claim @follows_notes(book, typed)
+  claim identical(@route, old @route + [:searched(@search)])
 
   @search = Frozen.of(search.run(book, typed, region))
   @group = none
@@ -74,6 +101,7 @@ pub fn Inquiry.search_again(edit self, book: Classification, typed: Str, region:
 
 pub fn Inquiry.open(edit self, book: Classification, group: Id) {
   claim @group == group and identical(@search, old @search)
+  claim identical(@route, old @route + [:opened(group)])
   claim every child in book.tree.categories[group].children { @candidates.has(child) }
   claim every code in @candidates {
     book.tree.categories[group].children.has(code) or notes.is_destination(@search.notes, code)
@@ -88,6 +116,7 @@ pub fn Inquiry.open(edit self, book: Classification, group: Id) {
 
 pub fn Inquiry.return_to_matches(edit self, book: Classification) {
   claim @group is none and identical(@search, old @search)
+  claim identical(@route, old @route + [:returned_to_matches])
   claim notes.are_obeyed(book.tree, @search.notes, @candidates)
 
   @group = none
@@ -104,9 +133,9 @@ fn offer_matches(book: Classification, found: Search) -> List<Id> {
 
 pub fn Inquiry.choose(self, book: Classification, code: Id) -> Record {
   require code < book.tree.categories.size
-  claim result.code == code
+  claim result.code == code and result.decision is :chosen
   claim result.is_complete == not book.tree.has_narrower(code)
-  claim result.original_words == @original_words and identical(result.route, @route)
+  claim result.is_end_of(self)
 
   Record {
     code,
@@ -120,7 +149,8 @@ pub fn Inquiry.choose(self, book: Classification, code: Id) -> Record {
 
 pub fn Inquiry.fall_back(self, book: Classification, undecided: [Id]) -> Record {
   require every code in undecided { code < book.tree.categories.size }
-  claim not result.is_complete
+  claim not result.is_complete and result.decision is :fallback(codes) and codes == undecided
+  claim if undecided.is_empty() { result.code == tree.root }
   claim every code in undecided { book.tree.holds(result.code, code) }
   claim every group: Id {
     if not undecided.is_empty() and undecided.all(code => book.tree.holds(group, code)) {
@@ -128,7 +158,7 @@ pub fn Inquiry.fall_back(self, book: Classification, undecided: [Id]) -> Record 
     }
   }
 
-  claim result.original_words == @original_words and identical(result.route, @route)
+  claim result.is_end_of(self)
 
   Record {
     code: book.tree.shared_parent(undecided),
