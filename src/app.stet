@@ -6,12 +6,29 @@ import ./synonyms { Region }
 import ./tree { Id }
 
 // A list of candidates, and where she is in it.
-pub data Browser {
-  inquiry: Inquiry,
-  selected: Size = 0,
-  marked: Set<Id> = Set(),
+pub type Browser {
+  pub readonly inquiry: Inquiry,
+  pub selected: Size = 0,
+  pub readonly marked: Set<Id> = Set(),
   // The record that she's being asked to confirm.
-  proposed: Record? = none,
+  pub readonly proposed: Record? = none,
+}
+  // No mark or record is left over from an earlier list.
+  claim every code in @marked { @inquiry.candidates.has(code) }
+  claim if @proposed is some(finished) { finished.is_end_of(@inquiry) }
+  claim if @proposed?.decision is some(:fallback(codes)) {
+    are_undecided(codes, @inquiry.candidates, @marked)
+  }
+  // The inquiry is never swapped for one that has other first words, or has lost a step.
+  claim every method {
+    @inquiry.original_words == old @inquiry.original_words
+      and (old @inquiry.route).is_prefix_of(@inquiry.route)
+  }
+
+// Whether `codes` are the marked candidates, or all of them if fewer than two are marked.
+spec fn are_undecided(codes: [Id], candidates: [Id], marked: Set<Id>) -> Bool {
+  if marked.size < 2 { return codes == candidates }
+  codes.all(code => marked.has(code)) and every code in marked { codes.has(code) }
 }
 
 pub data App {
@@ -81,7 +98,12 @@ pub fn App.confirm(edit self, take finished: Record) {
 pub fn Browser.selected_code(self) -> Id? { @inquiry.candidates.get(@selected) }
 
 pub fn Browser.toggle_mark(edit self) {
+  claim every code: Id {
+    (@marked.has(code) != (old @marked).has(code)) == (code == @selected_code())
+  }
+
   code = @selected_code() else return
+  @proposed = none
   if not @marked.add(code) { _ = @marked.swap_remove(code) }
 }
 
@@ -89,19 +111,46 @@ pub fn Browser.is_comparing_marks(self) -> Bool { @marked.size >= 2 }
 
 // Returns the candidates that she's deciding between, which are all of them until she marks two.
 pub fn Browser.compared(self) -> List<Id> {
+  claim are_undecided(result, @inquiry.candidates, @marked)
+
   @inquiry.candidates.filter(code => not @is_comparing_marks() or @marked.has(code))
 }
 
 pub fn Browser.choose(edit self, book: Classification) {
+  claim if @selected_code() is some(code) {
+    @proposed is some(finished)
+      and finished.code == code
+      and finished.is_complete == not book.tree.has_narrower(code)
+  }
+
   if @selected_code() is some(code) { @proposed = @inquiry.choose(book, code) }
 }
 
 // Returns the record that she'd get by giving up now. A lone candidate has nothing to be confused
 // with.
 pub fn Browser.fallback(self, book: Classification) -> Record? {
+  claim (result is none) == (@inquiry.candidates.size == 1)
+  claim if result is some(finished) { @falls_back_to(book, finished) }
+
   undecided = @compared()
   if undecided.size == 1 { none } else { @inquiry.fall_back(book, undecided) }
 }
+
+spec fn Browser.falls_back_to(self, book: Classification, finished: Record) -> Bool {
+  finished.decision is :fallback(codes)
+    and are_undecided(codes, @inquiry.candidates, @marked)
+    and book.tree.is_nearest_holder(finished.code, codes)
+}
+
+pub fn Browser.give_up(edit self, book: Classification) {
+  claim if @inquiry.candidates.size != 1 {
+    @proposed is some(finished) and (old self).falls_back_to(book, finished)
+  }
+
+  @proposed = @fallback(book)
+}
+
+pub fn Browser.back_out(edit self) { @proposed = none }
 
 pub fn Browser.go_narrower(edit self, book: Classification) {
   if @selected_code() is some(code) and book.tree.is_group(code) { @open(book, code) }
@@ -117,14 +166,14 @@ pub fn Browser.go_broader(edit self, book: Classification) {
 
 pub fn Browser.open(edit self, book: Classification, group: Id) {
   if @inquiry.group == group { return }
+  @leave_list()
   @inquiry.open(book, group)
-  @start_new_list()
 }
 
 pub fn Browser.return_to_matches(edit self, book: Classification) {
   if @inquiry.group is none { return }
+  @leave_list()
   @inquiry.return_to_matches(book)
-  @start_new_list()
 }
 
 fn Browser.search_again(edit self, book: Classification, typed: Str, region: Region?) {
@@ -132,11 +181,11 @@ fn Browser.search_again(edit self, book: Classification, typed: Str, region: Reg
     return @return_to_matches(book)
   }
 
+  @leave_list()
   @inquiry.search_again(book, typed, region)
-  @start_new_list()
 }
 
-fn Browser.start_new_list(edit self) {
+fn Browser.leave_list(edit self) {
   @selected = 0
   @marked = Set()
   @proposed = none

@@ -24,7 +24,7 @@ pub fn show(edit browser: Browser, book: Classification) {
 
   if browser.fallback(book) is some(finished) {
     fallback_line(browser, book, finished)
-    if ui.is_pressed(:char('u')) { browser.proposed = finished }
+    if ui.is_pressed(:char('u')) { browser.give_up(book) }
   }
 
   if ui.is_pressed(:enter, help: "choose") { browser.choose(book) }

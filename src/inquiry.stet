@@ -150,14 +150,7 @@ pub fn Inquiry.choose(self, book: Classification, code: Id) -> Record {
 pub fn Inquiry.fall_back(self, book: Classification, undecided: [Id]) -> Record {
   require every code in undecided { code < book.tree.categories.size }
   claim not result.is_complete and result.decision is :fallback(codes) and codes == undecided
-  claim if undecided.is_empty() { result.code == tree.root }
-  claim every code in undecided { book.tree.holds(result.code, code) }
-  claim every group: Id {
-    if not undecided.is_empty() and undecided.all(code => book.tree.holds(group, code)) {
-      book.tree.holds(group, result.code)
-    }
-  }
-
+  claim book.tree.is_nearest_holder(result.code, undecided)
   claim result.is_end_of(self)
 
   Record {

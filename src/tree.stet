@@ -120,19 +120,20 @@ pub fn Tree.is_within(self, id: Id, group: Id) -> Bool {
   next == group
 }
 
+// Whether `parent` holds all of these, and no category below it does. For none, it's the root.
+pub spec fn Tree.is_nearest_holder(self, parent: Id, ids: [Id]) -> Bool {
+  if ids.is_empty() { return parent == root }
+  ids.all(id => @holds(parent, id)) and every group: Id {
+    if ids.all(id => @holds(group, id)) { @holds(group, parent) }
+  }
+}
+
 // Returns the nearest category that holds all of these. That's one of them if it holds the rest,
 // and it's the root if they're in different top groups, or there are none.
 pub fn Tree.shared_parent(self, ids: [Id]) -> Id {
   require every id in ids { id < @categories.size }
   claim result < @categories.size
-  claim every id in ids { @holds(result, id) }
-  claim if ids.is_empty() {
-    result == root
-  } else {
-    every group: Id {
-      if ids.all(id => @holds(group, id)) { @holds(group, result) }
-    }
-  }
+  claim @is_nearest_holder(result, ids)
 
   var shared = ids.first() else return root
   for at, id in ids {

@@ -83,6 +83,6 @@ fn record_screen(edit state: App, book: Classification, finished: Record) {
   }
 
   if ui.is_pressed(:escape, help: "back") and edit state.browser is some(current) {
-    current.proposed = none
+    current.back_out()
   }
 }
