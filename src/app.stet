@@ -65,6 +65,11 @@ pub fn App.ask_for_region(edit self, book: Classification) {
 
 // The words are searched again, so that nothing stays on offer from the old region's synonyms.
 pub fn App.set_region(edit self, book: Classification, region: Region?) {
+  claim @region == region and (@browser is none) == (old @browser is none)
+  claim if old @browser is some(was) and @browser is some(now) {
+    now.has_searched(book, was, was.inquiry.search.typed, region)
+  }
+
   @region = region
   @region_row = none
   if edit @browser is some(current) and current.inquiry.search.region != region {
@@ -73,6 +78,14 @@ pub fn App.set_region(edit self, book: Classification, region: Region?) {
 }
 
 pub fn App.submit_words(edit self, book: Classification) {
+  claim if not unicode.trim(old @draft).is_empty() {
+    @browser is some(now) and match old @browser {
+      some(was) => now.has_searched(book, was, old @draft, old @region)
+      none => now.inquiry.original_words == old @draft
+        and now.inquiry.search.is_for(book, old @draft, old @region)
+    }
+  }
+
   if unicode.trim(@draft).is_empty() { return }
   @is_rewording = false
   if edit @browser is some(current) {
@@ -93,6 +106,25 @@ pub fn App.start_next_person(edit self) { self = App { region: @region } }
 pub fn App.confirm(edit self, take finished: Record) {
   @start_next_person()
   @confirmed = finished
+}
+
+// Whether this goes on from `was`, with a search for these words in this region. The last search is
+// kept only if it was for both.
+spec fn Browser.has_searched(
+  self,
+  book: Classification,
+  was: Browser,
+  typed: Str,
+  region: Region?,
+) -> Bool {
+  last = was.inquiry.search
+  @inquiry.original_words == was.inquiry.original_words
+    and was.inquiry.route.is_prefix_of(@inquiry.route)
+    and if last.typed == typed and last.region == region {
+      identical(@inquiry.search, last)
+    } else {
+      @inquiry.search.is_for(book, typed, region)
+    }
 }
 
 pub fn Browser.selected_code(self) -> Id? { @inquiry.candidates.get(@selected) }
@@ -165,18 +197,24 @@ pub fn Browser.go_broader(edit self, book: Classification) {
 }
 
 pub fn Browser.open(edit self, book: Classification, group: Id) {
+  claim @inquiry.group == group
+
   if @inquiry.group == group { return }
   @leave_list()
   @inquiry.open(book, group)
 }
 
 pub fn Browser.return_to_matches(edit self, book: Classification) {
+  claim @inquiry.group is none
+
   if @inquiry.group is none { return }
   @leave_list()
   @inquiry.return_to_matches(book)
 }
 
 fn Browser.search_again(edit self, book: Classification, typed: Str, region: Region?) {
+  claim @inquiry.group is none and @has_searched(book, old self, typed, region)
+
   if typed == @inquiry.search.typed and region == @inquiry.search.region {
     return @return_to_matches(book)
   }
