@@ -5,8 +5,75 @@ import ./inquiry { Record, Step }
 import ./search { Search }
 import ./tree { Id }
 
+// How many lines come before the route's first step.
+const heading_size = 5
+
 // Returns the record's lines, each of which ends in a line break.
 pub fn text(finished: Record, book: Classification) -> Text {
+  claim prints(result, record_lines(finished, book))
+
+  printable(record_lines(finished, book))
+}
+
+// Whether `printed` is just these lines, with their control characters replaced.
+spec fn prints(printed: Str, wanted: [Text]) -> Bool {
+  parts = printed.parts('\n')
+  parts.size == wanted.size + 1
+    and parts[wanted.size] == ""
+    and every at, line in wanted { parts[at] == printf.replace_control_chars(line) }
+}
+
+// What was typed or loaded mustn't be able to add a line, or to command the terminal.
+fn printable(wanted: [Text]) -> Text {
+  claim prints(result, wanted)
+
+  var printed = ""
+  for at, line in wanted {
+    invariant prints(printed, wanted[..at])
+    invariant printed.is_empty() or printed[printed.size - 1] == '\n'
+
+    safe = printf.replace_control_chars(line)
+    proof one_more_line(printed.bytes, safe.bytes)
+    printed.add("{safe}\n")
+  }
+
+  printed
+}
+
+proof fn one_more_line(before: [u8], line: [u8]) {
+  require before.is_empty() or before[before.size - 1] == '\n'
+  require not line.has('\n')
+  claim (before + line + ['\n']).parts('\n')
+    == before.parts('\n')[..before.parts('\n').size - 1] + [line, ""]
+
+  parts_join(line, '\n', "")
+  if not before.is_empty() {
+    start = before[..before.size - 1]
+    prove before == start + ['\n'] + ""
+    prove before + line + ['\n'] == start + ['\n'] + (line + ['\n'] + "")
+    parts_join(start, '\n', "")
+    parts_join(start, '\n', line + ['\n'] + "")
+  }
+}
+
+fn record_lines(finished: Record, book: Classification) -> List<Text> {
+  claim result.size == heading_size + line_count(finished.route) + 1
+  claim result[0]
+    == if finished.code == tree.root {
+      "Code:    no code"
+    } else {
+      "Code:    {book.tree.categories[finished.code].code} {book.tree.categories[finished.code].title}"
+    }
+
+  claim result[1] == if finished.is_complete { "Status:  complete" } else { "Status:  INCOMPLETE" }
+  claim result[2] == "Words:   {finished.original_words}"
+
+  // Each step has a numbered line of its own, in the order that she took them.
+  claim every at, step in finished.route {
+    above = line_count(finished.route[..at])
+    result.get(heading_size + above) == "  {above + 1}. {headline(step, book)}"
+  }
+
   var lines: List<Text> = [
     "Code:    {code_name(finished, book)}",
     "Status:  {if finished.is_complete { "complete" } else { "INCOMPLETE" }}",
@@ -15,29 +82,61 @@ pub fn text(finished: Record, book: Classification) -> Text {
     "Route:",
   ]
 
-  var steps = finished.route.flat_map(step => describe_step(step, book))
+  var steps = describe_route(finished.route, book)
   steps.push(describe_decision(finished, book))
   for position, step in steps { lines.push("  {position + 1}. {step}") }
+  lines
+}
 
-  // What was typed or loaded mustn't be able to add a line, or to command the terminal.
-  lines.map(line => "{printf.replace_control_chars(line)}\n").join("")
+// A search is followed by a line for each local name and each note that it used.
+spec fn line_count(steps: [Step]) -> Int {
+  steps.sum(step => if step is :searched(found) {
+    1 + found.synonyms.size + found.notes.size
+  } else {
+    1
+  })
+}
+
+fn describe_route(route: [Step], book: Classification) -> List<Text> {
+  claim result.size == line_count(route)
+  claim every at, step in route { result.get(line_count(route[..at])) == headline(step, book) }
+
+  var steps = List<Text>()
+  for at, step in route {
+    invariant steps.size == line_count(route[..at])
+    invariant every done in 0..at {
+      steps.get(line_count(route[..done])) == headline(route[done], book)
+    }
+
+    steps.push(headline(step, book))
+    if step is :searched(found) { steps.append(describe_findings(found.value, book)) }
+  }
+
+  steps
 }
 
 pub fn code_name(finished: Record, book: Classification) -> Text {
   if finished.code == tree.root { "no code" } else { book.tree.name(finished.code) }
 }
 
-fn describe_step(step: Step, book: Classification) -> List<Text> {
+fn headline(step: Step, book: Classification) -> Text {
+  claim if step is :searched(found) { result.starts_with("Searched for \"{found.typed}\"") }
+  claim if step is :opened(group) { result.ends_with(book.tree.categories[group].title) }
+
   match step {
-    :searched(found) => describe_search(found.value, book)
-    :opened(group) => ["Opened {book.tree.name(group)}"]
-    :returned_to_matches => ["Went back to the matches"]
+    :searched(found) => {
+      place = if found.region is some(region) { " in {region}" } else { "" }
+      "Searched for \"{found.typed}\"{place}"
+    }
+    :opened(group) => "Opened {book.tree.name(group)}"
+    :returned_to_matches => "Went back to the matches"
   }
 }
 
-fn describe_search(found: Search, book: Classification) -> List<Text> {
-  place = if found.region is some(region) { " in {region}" } else { "" }
-  var lines: List<Text> = ["Searched for \"{found.typed}\"{place}"]
+fn describe_findings(found: Search, book: Classification) -> List<Text> {
+  claim result.size == found.synonyms.size + found.notes.size
+
+  var lines = List<Text>()
   for synonym in found.synonyms {
     lines.push("Read the local name \"{synonym.local.text}\" as \"{synonym.standard.text}\"")
   }
