@@ -103,9 +103,23 @@ pub fn App.start_rewording(edit self) {
 
 pub fn App.start_next_person(edit self) { self = App { region: @region } }
 
-pub fn App.confirm(edit self, take finished: Record) {
+// Confirms the record that she's being shown, if there is one.
+pub fn App.confirm(edit self) {
+  claim if old @browser?.proposed is some(finished) {
+    identical(@confirmed, some(finished)) and @browser is none
+  } else {
+    identical(self, old self)
+  }
+
+  finished = copy @browser?.proposed else return
   @start_next_person()
   @confirmed = finished
+}
+
+pub fn App.take_confirmed(edit self) -> Record? {
+  claim identical(result, old @confirmed) and @confirmed is none
+
+  @confirmed.take()
 }
 
 // Whether this goes on from `was`, with a search for these words in this region. The last search is

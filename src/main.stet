@@ -70,6 +70,13 @@ fn run_on_screen(edit state: App, book: Classification) -> ui.Ending {
 }
 
 fn print_record(finished: Record, book: Classification) {
+  claim before io.write_stdout(data) { data == "{record.text(finished, book)}\n" }
+  claim io.write_stdout.calls.size == 1
+  claim if succeeds { io.write_stdout returned _ }
+  claim if fails {
+    any io.print_error(shown) returned _ { shown == record.text(finished, book) }
+  }
+
   text = record.text(finished, book)
   io.write_stdout("{text}\n") catch e {
     io.print_error(text)
@@ -80,11 +87,21 @@ fn print_record(finished: Record, book: Classification) {
 // The screen closes for a moment after each confirmation. That way each record is printed at once,
 // and isn't lost if the program is killed later.
 fn run(options: Options) -> ui.Ending {
+  // Only a confirmed record is printed, and each that's taken is printed before the next.
+  claim before print_record(printed, _) {
+    last App.take_confirmed returned some(finished) and identical(finished, printed)
+  }
+
+  claim after App.take_confirmed returned some(_) { print_record called }
+  claim after run_on_screen returned _ { App.take_confirmed called }
+  claim if succeeds { print_record never failed }
+  claim never uses io.write_stdout except [print_record, run_on_screen]
+
   book = load(options.folder.path())
   var state = App.new(book, named_region(options, book))
   loop {
     ending = run_on_screen(edit state, book)
-    finished = state.confirmed.take() else return ending
+    finished = state.take_confirmed() else return ending
     print_record(finished, book)
     if ending is :interrupted { return ending }
     remark = if finished.is_complete { "" } else { " (incomplete)" }

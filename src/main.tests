@@ -4,7 +4,8 @@
 // them the program would rightly keep running.
 import sockets { FakeSignals }
 import system { FakeDisk, FakeEnv, FakeLog, FakeStdin, FakeStdout }
-import unix { FakeTerminal }
+import tasks
+import unix { FakeStderr, FakeTerminal }
 import ./sample
 
 const quit = "\x11"
@@ -19,6 +20,7 @@ with Env = FakeEnv { vars: Map(), arguments: ["sample", "--region", "lakes"] },
   Fs, Disk = disk_with_sample(),
   Log = FakeLog.new(),
   Signals = FakeSignals.new(),
+  Stderr = FakeStderr {},
   Stdin = FakeStdin { input: [], stays_open: true },
   Stdout, Console = FakeStdout.new(),
   Terminal = FakeTerminal.new()
@@ -52,6 +54,40 @@ test "a confirmed record outlives a signal, however soon that comes" {
   Signals.after(2s + 1ms * each(5..30), :hup)
   _ = main()
   expect printed().size == 1 and Signals.exit_signal == :hup
+}
+
+test "a record that's on the screen isn't printed, however the program is stopped" {
+  run_as_written()
+  Stdin.after(1s, "captain\r\r")
+  match each(0..4) {
+    0 => Stdin.after(2s, quit)
+    1 => Stdin.after(2s, "\x03")
+    2 => Signals.after(2s, each(:term, :hup))
+    else => Stdin.stays_open = false
+  }
+
+  _ = main()
+  expect Stdout.out.contains("Print this record?") and printed() == []
+}
+
+test "a confirmed record is printed or shown, when writes begin to fail as she confirms it" {
+  run_as_written()
+  failures = each(1..=8)
+  Stdin.after(1s, "captain\r\r")
+  Stdin.after(3s, "p")
+  Stdin.after(4s, quit)
+  (exit_code, _) = tasks.all(
+    () => main(),
+    () => {
+      _ = tasks.sleep(2s)
+      for _ in 0..failures { Stdout.write_unbuffered.answer_next(:failed(:full)) }
+    },
+  )
+
+  is_written = Stdout.out.contains("Words:   captain\n")
+  is_shown = Stderr.bytes.contains("Words:   captain\n")
+  expect is_written != is_shown
+  if is_shown { expect exit_code == 1 }
 }
 
 test "Ctrl-C isn't a success" {

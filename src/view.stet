@@ -78,7 +78,7 @@ fn record_screen(edit state: App, book: Classification, finished: Record) {
 
   // This isn't Enter, so that holding that key down can't print the first candidate.
   if ui.is_pressed(:char('p'), help: "print") {
-    state.confirm(finished)
+    state.confirm()
     ui.quit()
   }
 
