@@ -41,3 +41,37 @@ test "an entry needs words and a code" {
 
   expect index_of("of,12\n") fails Mistake { message: "\"of\" has no words to look for", .. }
 }
+
+type Word = boat | deck | hand | pilot
+data Row { first: Word, rest: List<Word>, pick: u8 }
+
+fn Row.phrase(self) -> Text { ([@first] + @rest).map(word => word.name).join(" ") }
+fn Row.code(self) -> Text { "{11 + @pick % 3}" }
+
+// The model goes through the phrases once for each rank that one can have, from the best down.
+test "any index gives the codes that a plain model does, in its order" (
+  rows: List<Row>,
+  typed: List<Word>,
+) {
+  phrases = rows.map(row => Set.of([row.first] + row.rest).keys())
+  heard = phrases.map(phrase => phrase.count(word => typed.has(word)))
+  most = heard.max() else 0
+  positions = List.filled_by(rows.size, at => at)
+  has_whole = positions.any(at => heard[at] == most and phrases[at].size == most)
+
+  var expected = List<Text>()
+  for missing in 0..=3 {
+    for count in reverse 1..5 {
+      if missing > 0 and (has_whole or count < most) { continue }
+      for at, row in rows {
+        if heard[at] == count and phrases[at].size == count + missing {
+          expected.push_unique(row.code())
+        }
+      }
+    }
+  }
+
+  (index, codes) = index_of(rows.map(row => "{row.phrase()},{row.code()}\n").join(""))
+  expect index.find(typed.map(word => Text(word.name))).map(each => Text(codes.code(each.code)))
+    == expected
+}
