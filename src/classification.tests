@@ -1,4 +1,6 @@
+import csv
 import ./sample
+import ./search
 import ./sheet { Mistake }
 
 fn sample_lines(file: Str) -> List<Text> {
@@ -48,4 +50,33 @@ test "a code that isn't in the tree is refused wherever it's named" {
   last = sample_lines(file).size
   expect load_with(file, last, row) fails Mistake(at)
     and at == Mistake { file, line: last, message: "there's no code 404" }
+}
+
+fn sample_rows(file: Str) -> List<List<Text>> {
+  copy csv.rows(sample.read_file(file).utf8_lossy(), ',')[1..]
+}
+
+test "every row of the sample takes effect" {
+  book = sample.load()
+  for row in sample_rows("index.csv") {
+    expect search.run(book, row[0], none).match_for(sample.id(book, row[1]))?.missing == 0
+  }
+
+  for row in sample_rows("synonyms.csv") {
+    expect search.run(book, row[1], row[0]).synonyms.any(each => each.standard.text == row[2])
+  }
+
+  for row in sample_rows("notes.csv") {
+    expect search.run(book, row[1], none).notes.any(note => {
+      [book.tree.code(note.category), note.words.text, book.tree.code(note.destination), note.text]
+        == row
+    })
+  }
+
+  for row in sample_rows("features.csv") {
+    lines = book.features.compare(book.tree, [sample.id(book, row[0])])
+    expect lines.any(line => line.name == row[1] and line.values[0] == row[2])
+  }
+
+  for row in sample_rows("fillers.csv") { expect search.run(book, row[0], none).codes() == [] }
 }
