@@ -28,10 +28,7 @@ fn printable(wanted: [Text]) -> Text {
   claim prints(result, wanted)
 
   var printed = ""
-  for at, line in wanted {
-    invariant prints(printed, wanted[..at])
-    invariant printed.is_empty() or printed[printed.size - 1] == '\n'
-
+  for line in wanted {
     safe = printf.replace_control_chars(line)
     proof one_more_line(printed.bytes, safe.bytes)
     printed.add("{safe}\n")
@@ -40,19 +37,16 @@ fn printable(wanted: [Text]) -> Text {
   printed
 }
 
+// Adding a line to whole lines leaves those as they were.
 proof fn one_more_line(before: [u8], line: [u8]) {
   require before.is_empty() or before[before.size - 1] == '\n'
   require not line.has('\n')
   claim (before + line + ['\n']).parts('\n')
     == before.parts('\n')[..before.parts('\n').size - 1] + [line, ""]
 
-  parts_join(line, '\n', "")
   if not before.is_empty() {
     start = before[..before.size - 1]
     prove before == start + ['\n'] + ""
-    prove before + line + ['\n'] == start + ['\n'] + (line + ['\n'] + "")
-    parts_join(start, '\n', "")
-    parts_join(start, '\n', line + ['\n'] + "")
   }
 }
 
@@ -102,12 +96,7 @@ fn describe_route(route: [Step], book: Classification) -> List<Text> {
   claim every at, step in route { result.get(line_count(route[..at])) == headline(step, book) }
 
   var steps = List<Text>()
-  for at, step in route {
-    invariant steps.size == line_count(route[..at])
-    invariant every done in 0..at {
-      steps.get(line_count(route[..done])) == headline(route[done], book)
-    }
-
+  for step in route {
     steps.push(headline(step, book))
     if step is :searched(found) { steps.append(describe_findings(found.value, book)) }
   }

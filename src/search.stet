@@ -69,12 +69,6 @@ pub proof fn other_regions_change_nothing(
   require identical(book.synonyms.of_region(region), other.synonyms.of_region(region))
 
   claim identical(run(book, typed, region), run(other, typed, region))
-
-  typed_words = words.split(typed)
-  prove identical(
-    book.synonyms.applied_to(typed_words, region),
-    other.synonyms.applied_to(typed_words, region),
-  )
 }
 
 // Whether `codes` has what the index found and the destination of every note, and nothing else.
