@@ -80,6 +80,7 @@ test "the arrows go up and down the tree, and Esc returns to the matches" {
   expect selection_after("trawler\r{left}").contains("6223")
   expect selection_after("trawler\r{left}{left}").contains("622 Fishery workers →")
   expect selection_after("trawler\r{left.repeat(9)}").contains("6 Farming")
+  expect screen_after("trawler\rt{left}") == screen_after("trawler\rt")
   expect selection_after("trawler\rt{right.repeat(9)}").contains("3151")
   expect screen_after("trawler\rt{escape}").contains("1 candidate")
   expect selection_after("astronaut\r{left}").contains("3 Technicians")
