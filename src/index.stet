@@ -55,6 +55,7 @@ pub fn Index.find(self, heard: [Text]) -> List<Match> {
 fn first_for_each_code(take matches: List<Match>) -> List<Match> {
   claim every found in old matches { result.any(kept => kept.code == found.code) }
   claim every found in result { (old matches).has(found) }
+  claim every at, found in result { not result[..at].any(kept => kept.code == found.code) }
 
   var seen = Set<Id>(), firsts = List<Match>()
   for found in take matches {

@@ -104,7 +104,8 @@ pub fn Inquiry.open(edit self, book: Classification, group: Id) {
   claim identical(@route, old @route + [:opened(group)])
   claim every child in book.tree.categories[group].children { @candidates.has(child) }
   claim every code in @candidates {
-    book.tree.categories[group].children.has(code) or notes.is_destination(@search.notes, code)
+    book.tree.categories[group].children.has(code)
+      or @search.notes.any(note => note.destination == code)
   }
 
   claim notes.are_obeyed(book.tree, @search.notes, @candidates)

@@ -87,7 +87,7 @@ fn print_record(finished: Record, book: Classification) {
 // The screen closes for a moment after each confirmation. That way each record is printed at once,
 // and isn't lost if the program is killed later.
 fn run(options: Options) -> ui.Ending {
-  // Only a confirmed record is printed, and each that's taken is printed before the next.
+  // Only a confirmed record is printed, and none is passed over.
   claim before print_record(printed, _) {
     last App.take_confirmed returned some(finished) and identical(finished, printed)
   }

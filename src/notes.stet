@@ -93,7 +93,9 @@ pub spec fn are_obeyed(codes: Tree, matched: [Note], offered: [Id]) -> Bool {
 pub fn offer(codes: Tree, matched: [Note], listed: [Id]) -> List<Id> {
   claim are_obeyed(codes, matched, result)
   claim every code in listed { result.has(code) }
-  claim every code in result { listed.has(code) or is_destination(matched, code) }
+  claim every code in result {
+    listed.has(code) or matched.any(note => note.destination == code)
+  }
 
   all = follow(codes, matched, listed)
   destinations = in_order(codes, matched, all.filter(code => is_destination(matched, code)))
@@ -128,7 +130,7 @@ fn in_order(codes: Tree, matched: [Note], destinations: [Id]) -> List<Id> {
   offered
 }
 
-pub fn is_destination(matched: [Note], code: Id) -> Bool {
+fn is_destination(matched: [Note], code: Id) -> Bool {
   matched.any(note => note.destination == code)
 }
 
