@@ -45,12 +45,17 @@ It's six CSV files in UTF-8, each with a header. All but codes.csv may have no o
 Case, accents and punctuation don't count, and neither does the order of a phrase's or a note's words. In those two, `fish*` stands for any word that begins with "fish".
 
 ## What's proved
-- A search offers the destination of every note that matches the typed words. In each list that a search or browsing makes, the destination is above the excluding category and every code in it. The exception is notes that lead in a circle, where it's only proved to be in the list.
-- A search picks out every synonym of its region that was typed, and none from another region. That only those affect the candidates is only tested.
-- The fallback is the nearest category that holds all the undecided candidates, and is never complete. A chosen code is complete exactly when the tree lists no narrower codes for it.
-- Searching again or browsing never changes the first words or an earlier step of the route, and the record is handed both as they are.
+These follow the rules in NOTES.md. They hold for any classification once it's loaded, and for the calls that return. What was *heard* is the typed words, and the meanings of the region's own local names among them.
 
-These are only tested: reading the files and building the tree, deciding whether words match a phrase, a note or a local name, ranking, comparing features, that each step is added to the route, the screen and its keys, and the record's wording and printing. That the notes can always be put in order is checked at run time, and tested against a model.
+1. **Notes.** A search applies every note whose words were all heard, and no other, and offers its destination among the matches. In each list that searching, browsing or going back makes, the destination is above the excluding category and every code in it. The exception is notes that lead in a circle, where it's only proved to be in the list. A word matches the same word, or a stem that it begins with. Splitting text into words, without case or accents, and picking out a phrase's stems and fillers, are only tested.
+2. **Regions.** A search gives the same answer whatever synonyms the other regions have, and applies each local name of its own region whose words were typed together and in order. The matches have the code of every phrase that was heard whole. Any other is a note's destination, or the code of a phrase that was partly heard. New words are searched in the chosen region, and choosing another region searches the words there. Which partial matches are kept, and the order of the matches, are only tested.
+3. **The fallback** is the nearest category that holds the marked candidates, or all of them if fewer than two are marked. There's one unless the list has just one candidate. Only a candidate in the current list can be marked.
+4. **Incomplete codes.** A fallback is never complete, and a chosen code is complete exactly when no code has it as a parent. The record's text says which it is.
+5. **The route** begins with a search for the first words. Each later search, opened group and return to the matches adds one step, and nothing changes the first words or an earlier step. The record's text has its code, the first words and a numbered line for each step, in order, with control characters replaced. A search's line has its words. The region, the rest of the route's wording and the line about the decision are only tested.
+6. **Printing.** Confirming takes the record that was proposed, and that has the route so far. When the screen closes without an error, a confirmed record's text is written to standard output, or else it's sent to standard error and the run fails. No other record is written from there. The proof doesn't follow a record through the screen, so it's only tested that `p` alone confirms one, and that it outlasts a signal or a failing terminal.
+7. **Mistakes.** A file is decoded exactly when it's UTF-8, and otherwise the mistake has its name and its first line that isn't. Finding other mistakes, reporting them, and that what's loaded is what the files say, are only tested.
+
+The screen, what each key does and comparing features are only tested too. Generated inputs compare the tree, word matching, ranking, the notes' order and the keys with plain models. That the notes can always be put in order is checked at run time, and so is that a code's position is in the tree.
 
 ## The code
 | In src/ | What it has |
