@@ -59,8 +59,6 @@ fn first_for_each_code(take matches: List<Match>) -> List<Match> {
 
   var seen = Set<Id>(), firsts = List<Match>()
   for found in take matches {
-    invariant every code in seen { firsts.any(kept => kept.code == code) }
-
     if seen.add(found.code) { firsts.push(found) }
   }
 

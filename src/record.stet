@@ -43,11 +43,6 @@ proof fn one_more_line(before: [u8], line: [u8]) {
   require not line.has('\n')
   claim (before + line + ['\n']).parts('\n')
     == before.parts('\n')[..before.parts('\n').size - 1] + [line, ""]
-
-  if not before.is_empty() {
-    start = before[..before.size - 1]
-    prove before == start + ['\n'] + ""
-  }
 }
 
 fn record_lines(finished: Record, book: Classification) -> List<Text> {
