@@ -60,8 +60,13 @@ class Program:
         os.write(self.keyboard, keys.encode())
         self.wait_for(then)
 
+    def read_to_end(self):
+        drawn = b""
+        while more := self.read():
+            drawn += more
+        return drawn
+
     def quit(self):
         os.write(self.keyboard, b"\x11")
-        while self.read():
-            pass
+        self.read_to_end()
         return self.process.wait()

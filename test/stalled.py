@@ -1,0 +1,44 @@
+#!/usr/bin/env python3
+"""Stops the built program while a confirmed record is waiting for a reader that has stalled."""
+import os
+import signal
+import time
+
+from keyboard import Program, write_classification
+
+CLOSE_SCREEN = b"\x1b[?1049l"
+
+write_classification("book", codes=[("1", "", "Pilots")])
+
+# This pipe is full, and nobody reads it.
+os.mkfifo("printer")
+printer = os.open("printer", os.O_RDWR | os.O_NONBLOCK)
+try:
+    while True:
+        os.write(printer, b"x")
+except BlockingIOError:
+    pass
+
+
+def stalled_program():
+    program = Program("book", output="printer")
+    program.wait_for("What work do they do?")
+    program.press("pilots\r\r", then="Print this record?")
+    os.write(program.keyboard, b"p")
+    drawn = b""
+    while CLOSE_SCREEN not in drawn:
+        more = program.read()
+        assert more, "it ended without closing the screen"
+        drawn += more
+    time.sleep(0.5)
+    return program
+
+
+def expect_shown(program, ending_signal):
+    assert b"Words:   pilots" in program.read_to_end(), f"{ending_signal!r} lost the record"
+    assert program.process.wait() == -ending_signal
+
+
+program = stalled_program()
+os.write(program.keyboard, b"\x03")
+expect_shown(program, signal.SIGINT)
