@@ -4,6 +4,7 @@
 import cli
 import io
 import screen_io { ScreenIo }
+import sockets
 import system
 import terminal
 import extra/term_ui as ui
@@ -27,6 +28,9 @@ Options is cli.Cli { folder as "FOLDER", region as "-r --region NAME" }
 const time_to_stop = 5s
 
 type Failure { message: LogLine }
+
+// Signals are caught with no break from the screen that confirms a record until it's been printed.
+claim before print_record(_, _) inside sockets.until_signal { run_on_screen returned _ }
 
 fn load(folder: Path) -> Classification {
   classification.load(name => io.read("{folder}/{name}")) catch e {

@@ -39,6 +39,15 @@ def expect_shown(program, ending_signal):
     assert program.process.wait() == -ending_signal
 
 
-program = stalled_program()
-os.write(program.keyboard, b"\x03")
-expect_shown(program, signal.SIGINT)
+# She may well press Ctrl-C again when the first seems to do nothing.
+for presses in (1, 2):
+    program = stalled_program()
+    for _ in range(presses):
+        os.write(program.keyboard, b"\x03")
+        time.sleep(0.3)
+    expect_shown(program, signal.SIGINT)
+
+for ending_signal in (signal.SIGTERM, signal.SIGHUP, signal.SIGQUIT):
+    program = stalled_program()
+    program.process.send_signal(ending_signal)
+    expect_shown(program, ending_signal)
