@@ -6,6 +6,7 @@ import io
 import screen_io { ScreenIo }
 import sockets
 import system
+import tasks
 import terminal
 import extra/term_ui as ui
 import ./app { App }
@@ -25,7 +26,10 @@ data Options {
 Options is cli.Cli { folder as "FOLDER", region as "-r --region NAME" }
 
 // How long the program has to finish after a signal such as SIGTERM.
-const time_to_stop = 5s
+const time_to_stop = 10s
+
+// How long a record then waits for a slow reader.
+const last_wait = 1s
 
 type Failure { message: LogLine }
 
@@ -55,7 +59,7 @@ fn named_region(options: Options, book: Classification) -> Region? {
 // Takes over the terminal, runs the view until it ends, and then puts the terminal back. The screen
 // doesn't use standard output, which may be a file of records.
 fn run_on_screen(edit state: App, book: Classification) -> ui.Ending {
-  (ending, received) = terminal.take_over_output(() => {
+  (ending, _) = terminal.take_over_output(() => {
     terminal.full_screen(time_to_stop, screen => with ScreenIo = screen.io() {
       // Keys that follow a confirmation are for the next person's screen.
       options = ui.Options { leaves_type_ahead: true }
@@ -67,30 +71,35 @@ fn run_on_screen(edit state: App, book: Classification) -> ui.Ending {
     fail Failure { message: "can't use the terminal: {e}" }
   }
 
-  // If a signal stopped the program, it exits by that signal once main has returned.
-  signal = received else return ending
-  Signals.exit_with_signal(signal)
-  :interrupted
+  ending
 }
 
 fn print_record(finished: Record, book: Classification) {
   claim before io.write_stdout(data) { data == "{record.text(finished, book)}\n" }
-  claim io.write_stdout.calls.size == 1
+  claim before io.write_stdout(_) { io.write_stdout never returned _ }
   claim if succeeds { io.write_stdout returned _ }
   claim if fails {
     any io.print_error(shown) returned _ { shown == record.text(finished, book) }
   }
 
   text = record.text(finished, book)
-  io.write_stdout("{text}\n") catch e {
+  write_despite_signal("{text}\n") catch e {
     io.print_error(text)
     fail Failure { message: "can't print the record, so it's shown above: {e}" }
   }
 }
 
+// A signal cancels a write, even one that wouldn't have had to wait, so that gets one more try.
+fn write_despite_signal(text: Str) {
+  io.write_stdout(text) catch io.Error { reason: :canceled, .. } {
+    // A second Ctrl-C would end the program before it could show the record.
+    sockets.ignore_signals([:int], () => tasks.uncanceled(last_wait, () => io.write_stdout(text)))
+  }
+}
+
 // The screen closes for a moment after each confirmation. That way each record is printed at once,
 // and isn't lost if the program is killed later.
-fn run(options: Options) -> ui.Ending {
+fn interview(edit state: App, book: Classification) -> ui.Ending {
   // Only a confirmed record is printed, and none is passed over.
   claim before print_record(printed, _) {
     last App.take_confirmed returned some(finished) and identical(finished, printed)
@@ -101,16 +110,31 @@ fn run(options: Options) -> ui.Ending {
   claim if succeeds { print_record never failed }
   claim never uses io.write_stdout except [print_record, run_on_screen]
 
-  book = load(options.folder.path())
-  var state = App.new(book, named_region(options, book))
   loop {
     ending = run_on_screen(edit state, book)
     finished = state.take_confirmed() else return ending
     print_record(finished, book)
-    if ending is :interrupted { return ending }
+    if ending is :interrupted or tasks.is_canceled() { return ending }
     remark = if finished.is_complete { "" } else { " (incomplete)" }
     state.notice = "Printed {record.code_name(finished, book)}{remark}"
   }
+}
+
+fn run(options: Options) -> ui.Ending {
+  claim never uses io.write_stdout except [interview]
+
+  book = load(options.folder.path())
+  var state = App.new(book, named_region(options, book))
+  (ending, received) = sockets.until_signal(
+    [:int, :term, :hup, :quit],
+    time_to_stop,
+    () => interview(edit state, book),
+  )
+
+  // If a signal stopped the program, it exits by that signal once main has returned.
+  signal = received else return ending
+  Signals.exit_with_signal(signal)
+  :interrupted
 }
 
 fn main() -> u8 {

@@ -6,6 +6,7 @@ import sockets { FakeSignals }
 import system { FakeDisk, FakeEnv, FakeLog, FakeStdin, FakeStdout }
 import tasks
 import unix { FakeStderr, FakeTerminal }
+import ./inquiry { Inquiry }
 import ./sample
 
 const quit = "\x11"
@@ -28,6 +29,7 @@ with Env = FakeEnv { vars: Map(), arguments: ["sample", "--region", "lakes"] },
 // Returns the records that were written outside the screen.
 fn printed() -> List<Text> {
   Stdout.write_unbuffered.calls
+    .filter(call => call.result is :done)
     .map(call => call.args.data.utf8_lossy())
     .filter(text => text.starts_with("Code:"))
 }
@@ -51,9 +53,18 @@ test "a confirmed record outlives a signal, however soon that comes" {
   run_as_written()
   Stdin.after(1s, "captain\r\r")
   Stdin.after(2s, "p")
-  Signals.after(2s + 1ms * each(5..30), :hup)
+  Signals.after(2s + 1ms * each(1..30), :hup)
   _ = main()
   expect printed().size == 1 and Signals.exit_signal == :hup
+}
+
+test "a write that a signal cancels is tried again, and a record is written only once" {
+  run_as_written()
+  book = sample.load()
+  finished = Inquiry.new(book, "captain", none).choose(book, sample.id(book, "3152"))
+  if each(false, true) { Stdout.write_unbuffered.answer_next(:canceled) }
+  print_record(finished, book)
+  expect printed() == ["{record.text(finished, book)}\n"] and Stderr.bytes.is_empty()
 }
 
 test "a record that's on the screen isn't printed, however the program is stopped" {
