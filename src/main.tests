@@ -155,3 +155,12 @@ test "a confirmed record is printed even if the terminal can't be put back" {
   Stdin.after(2s, quit)
   expect main() == 0 and printed().size == 1
 }
+
+test "a key that closely follows Esc doesn't print the record that she backed out of" {
+  run_as_written()
+  Stdin.after(1s, "boatman\r\r")
+  Stdin.after(2s, "\x1b\x1b[B\rp")
+  Stdin.after(3s, quit)
+  expect main() == 0
+  expect printed().map(text => text.lines()[0]) == ["Code:    8352 Motor canoe and ferry operators"]
+}
