@@ -164,3 +164,32 @@ test "a key that closely follows Esc doesn't print the record that she backed ou
   expect main() == 0
   expect printed().map(text => text.lines()[0]) == ["Code:    8352 Motor canoe and ferry operators"]
 }
+
+table Key | sent: Str {
+  escape  | "\x1b"
+  enter   | "\r"
+  down    | "\x1b[B"
+  left    | "\x1b[D"
+  mark    | " "
+  give_up | "u"
+  top     | "t"
+  reword  | "e"
+  print   | "p"
+}
+
+type Keys = List<Key> where it.size <= 8
+
+// Runs the program with a pause before each key, and returns the records that this run printed.
+fn records_at_pace(keys: [Key], pause: Duration) -> List<Text> {
+  earlier = printed().size
+  Stdin.after(1s, "boatman\r\r")
+  for at, key in keys { Stdin.after(2s + pause * at, key.sent) }
+  Stdin.after(20s, "\r\rp{quit}")
+  expect main() == 0
+  copy printed()[earlier..]
+}
+
+test "keys print the same records however quickly they come" (keys: Keys) {
+  run_as_written()
+  expect records_at_pace(keys, 0s) == records_at_pace(keys, 1s)
+}
