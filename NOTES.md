@@ -29,6 +29,7 @@
 - Marks are dropped when the list changes.
 - If one undecided candidate holds the others, it's the fallback. A lone candidate has no fallback. With no candidates, the words can be printed with no code, marked as incomplete.
 - The route keeps her detours, but not moves within a list or a record that she backed out of.
+- Esc is always a key of its own. There are no Alt keys, so Alt-B is Esc and then `b`.
 - A control character in a record prints as U+FFFD.
 - If a record can't be written, it's shown on standard error and the program stops. A record waits for a slow reader, but only for a second more after Ctrl-C or a signal.
 - The program exits with 0 after Ctrl-Q, 130 after Ctrl-C, 2 for a command line that it can't parse, and 1 for any other failure, including an unknown region.

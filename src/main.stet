@@ -61,8 +61,9 @@ fn named_region(options: Options, book: Classification) -> Region? {
 fn run_on_screen(edit state: App, book: Classification) -> ui.Ending {
   (ending, _) = terminal.take_over_output(() => {
     terminal.full_screen(time_to_stop, screen => with ScreenIo = screen.io() {
-      // Keys that follow a confirmation are for the next person's screen.
-      options = ui.Options { leaves_type_ahead: true }
+      // Keys that follow a confirmation are for the next person's screen, and Esc is a key of its
+      // own, however soon the next one comes.
+      options = ui.Options { leaves_type_ahead: true, uses_alt: false }
       ui.run(edit state, options, (edit draft, edit provider) => with ui.View = edit provider {
         view.show(edit draft, book)
       })
