@@ -30,3 +30,10 @@ test "a file that isn't UTF-8 is refused at the first line that isn't" {
     "the text isn't UTF-8",
   )
 }
+
+test "a stray opening quote is reported at its own row, and not at the next quote" {
+  expect titles("code,title\n1,\"Pilots\n2,Cooks\n3,\"Nets, lines\"\n") fails Mistake {
+    line: 2,
+    ..,
+  }
+}
