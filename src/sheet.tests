@@ -37,3 +37,32 @@ test "a stray opening quote is reported at its own row, and not at the next quot
     ..,
   }
 }
+
+table Cell | written: Str {
+  plain    | "Pilots"
+  comma    | "\"Nets, lines\""
+  inches   | "\"Nets of 2\"\"\""
+  wrapped  | "\"Nets\nand lines\""
+  leading  | "\", and others\""
+}
+
+data Written { code: Cell, title: Cell, blank_line_above: Bool }
+
+fn Written.text(self) -> Text {
+  "{if @blank_line_above { "\n" } else { "" }}{@code.written},{@title.written}\n"
+}
+
+test "a quote that's added anywhere in a row is reported at that row" (
+  above: List<Written>,
+  below: List<Written>,
+  has_crlf: Bool,
+) {
+  header = "code,title\n"
+  (sound, row) =
+    each(("\n", header), (header + above.map(each => each.text()).join(""), "1,Pilots\n"))
+
+  at = each(0..row.size)
+  text = "{sound}{row[..at]}\"{row[at..]}{below.map(each => each.text()).join("")}"
+  expect titles(if has_crlf { text.replace("\n", "\r\n") } else { text }) fails Mistake(found)
+    and found.line == sound.count("\n") + 1
+}
