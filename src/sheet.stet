@@ -24,8 +24,22 @@ pub fn decode(file: Str, bytes: [u8]) -> Text {
 // Returns the rows that aren't blank. The header has to name each of `columns`, in any order.
 pub fn rows(file: Str, text: Str, columns: [Str]) -> List<Row> {
   read_rows(file, text, columns) catch csv.ParseError(e) {
-    fail Mistake { file, line: e.line, message: "{e.kind.message()}" }
+    line = start_of_row(text, e.line)
+    detail = if line == e.line { "" } else { "a quote in this row runs on to line {e.line}, and " }
+    fail Mistake { file, line, message: "{detail}{e.kind.message()}" }
   }
+}
+
+// Returns the first line of the row that `line` is in. A line break between quotes doesn't end a
+// row.
+fn start_of_row(text: Str, line: Size) -> Int {
+  var start = 1, quotes = 0
+  for at, above in text.lines()[..line - 1] {
+    quotes += above.count("\"")
+    if quotes % 2 == 0 { start = at + 2 }
+  }
+
+  start
 }
 
 fn read_rows(file: Str, text: Str, columns: [Str]) -> List<Row> {

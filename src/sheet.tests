@@ -32,10 +32,10 @@ test "a file that isn't UTF-8 is refused at the first line that isn't" {
 }
 
 test "a stray opening quote is reported at its own row, and not at the next quote" {
-  expect titles("code,title\n1,\"Pilots\n2,Cooks\n3,\"Nets, lines\"\n") fails Mistake {
-    line: 2,
-    ..,
-  }
+  expect titles("code,title\n1,\"Pilots\n2,Cooks\n3,\"Nets, lines\"\n") fails mistake(
+    2,
+    "a quote in this row runs on to line 4, and there's text after a cell's closing quote",
+  )
 }
 
 table Cell | written: Str {
