@@ -80,3 +80,13 @@ test "every row of the sample takes effect" {
 
   for row in sample_rows("fillers.csv") { expect search.run(book, row[0], none).codes() == [] }
 }
+
+test "a * that doesn't end a phrase's word is refused, and isn't read as something else" {
+  (file, row) = each(
+    ("notes.csv", "835,paddl* *man,9331,Why."),
+    ("index.csv", "sell *fish,5211"),
+    ("fillers.csv", "work*"),
+  )
+
+  expect load_with(file, 2, row) fails Mistake(at) and at.file == file and at.line == 2
+}
