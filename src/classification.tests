@@ -90,3 +90,25 @@ test "a * that doesn't end a phrase's word is refused, and isn't read as somethi
 
   expect load_with(file, 2, row) fails Mistake(at) and at.file == file and at.line == 2
 }
+
+test "a * is accepted just where it makes a stem, in every column of words" {
+  (file, before, after, has_stems) = each(
+    ("index.csv", "", ",5211", true),
+    ("notes.csv", "622,", ",5211,Why.", true),
+    ("synonyms.csv", "Lakes,", ",seller", false),
+    ("synonyms.csv", "Lakes,feirante,", "", false),
+    ("fillers.csv", "", "", false),
+  )
+
+  chars = "açaí (cut) net*".char_list()
+  at = each(0..=chars.size)
+  cell = (chars[..at] + ['*'] + chars[at..]).map(char => "{char}").join("")
+  row = "{before}{cell}{after}"
+
+  // These are the ends of "açaí" and "cut". The last word has its star already.
+  if has_stems and at is 4 | 9 {
+    expect load_with(file, 2, row) succeeds
+  } else {
+    expect load_with(file, 2, row) fails Mistake(found) and found.file == file and found.line == 2
+  }
+}
