@@ -42,7 +42,7 @@ It's six CSV files in UTF-8, each with a header. All but codes.csv may have no o
 | features.csv | code, feature, value | Something that distinguishes this code, and those below it that have no value of their own |
 | fillers.csv | word | A word such as "the", which phrases and notes don't need |
 
-Case, accents and punctuation don't count, and neither does the order of a phrase's or a note's words. In those two, `fish*` stands for any word that begins with "fish".
+Case, accents and punctuation don't count, and neither does the order of a phrase's or a note's words. In those two, `fish*` stands for any word that begins with "fish". Any other `*` in a phrase, a note's words, a synonym or a filler is a mistake.
 
 ## What's proved
 These follow the rules in NOTES.md. They hold for any classification once it's loaded, and for the calls that return. What was *heard* is the typed words, and the meanings of the region's own local names among them.

@@ -34,6 +34,6 @@ fn read_text<E>(name: Str, read_file: fn(Str) -> List<u8> fails E) -> Text {
 
 fn parse_fillers(text: Str) -> Set<Text> {
   Set.of(
-    sheet.rows("fillers.csv", text, ["word"]).flat_map(row => words.split(row.required("word")))
+    sheet.rows("fillers.csv", text, ["word"]).flat_map(row => words.split(row.whole_words("word")))
   )
 }

@@ -79,7 +79,18 @@ pub fn Row.required(self, column: Str) -> Text {
 
 pub fn Row.phrase(self, column: Str, fillers: Set<Text>) -> Phrase {
   text = @required(column)
+  if not words.has_sound_stars(text) { fail @mistake("\"{text}\" has a * that doesn't end a word") }
   Phrase.parse(text, fillers) else fail @mistake("\"{text}\" has no words to look for")
+}
+
+// Returns a cell whose words can't be stems.
+pub fn Row.whole_words(self, column: Str) -> Text {
+  text = @required(column)
+  if text.has('*') {
+    fail @mistake("the {column} column needs whole words, and can't have a *")
+  }
+
+  text
 }
 
 pub fn Row.mistake(self, message: Str) -> Mistake { Mistake { file: @file, line: @line, message } }

@@ -26,11 +26,7 @@ pub fn parse(text: Str) -> Synonyms {
 }
 
 fn wording(row: Row, column: Str) -> Wording {
-  text = row.required(column)
-  if text.has('*') {
-    fail row.mistake("a synonym needs whole words, and can't have a *")
-  }
-
+  text = row.whole_words(column)
   found = words.split(text)
   if found.is_empty() { fail row.mistake("\"{text}\" has no words") }
   Wording { text, words: found }

@@ -22,6 +22,18 @@ pub fn split(text: Str) -> List<Text> {
     .map(word => Text(word))
 }
 
+// Whether each * comes straight after a word, and ends it.
+pub fn has_sound_stars(text: Str) -> Bool {
+  chars = text.char_list()
+  for at, char in chars {
+    follows_word = chars.get(at - 1) is some(before) and is_in_word(before)
+    precedes_word = chars.get(at + 1) is some(after) and is_in_word(after)
+    if char == '*' and (not follows_word or precedes_word) { return false }
+  }
+
+  true
+}
+
 // Returns none if the text has no words but fillers, such as "of" and "the".
 pub fn Phrase.parse(text: Str, fillers: Set<Text>) -> Phrase? {
   var terms = List<Term>()
