@@ -1,5 +1,6 @@
 // A Session runs the view with no terminal.
 import ./app { Browser }
+import ./notes
 import ./sample
 
 const down = "\x1b[B"
@@ -390,4 +391,22 @@ test "whatever she does, the record has the steps, the region and the code that 
   expect lines[2] == "Words:   {first.typed}"
   expect lines[3] == "Region:  {model.place.region else "none"}"
   expect steps_taken(lines) == model.route
+}
+
+// The sample, with these rows in place of its notes.
+fn Visit.with_notes(rows: Str) -> Visit {
+  var visit = Visit.new()
+  visit.book.notes = notes.parse("code,words,destination,note\n{rows}", visit.book.tree, Set())
+  visit
+}
+
+test "it says that notes disagree even if an earlier note on the code is undisputed" {
+  var visit = Visit.with_notes(
+    "8351,boatman,9333,Ashore.\n8351,boatman,8352,Small boats.\n8352,boatman,8351,Large boats.\n"
+  )
+
+  frame = visit.press("boatman\r{down}{down}")
+  expect ui.highlighted_text(frame).contains("8351 Deckhands")
+  expect frame.text().contains("8351 → 8352: Small boats.")
+  expect frame.text().contains("The notes disagree")
 }
