@@ -410,3 +410,36 @@ test "it says that notes disagree even if an earlier note on the code is undispu
   expect frame.text().contains("8351 → 8352: Small boats.")
   expect frame.text().contains("The notes disagree")
 }
+
+table Crew | code: Str {
+  deckhand | "8351"
+  ferryman | "8352"
+  paddler  | "9331"
+  porter   | "9333"
+}
+
+type Sends = List<(Crew, Crew)> where it.size <= 6
+
+fn comes_back(sends: [(Crew, Crew)], start: Crew) -> Bool {
+  var reached = Set<Crew>()
+  for _ in Crew.all {
+    for (from, to) in sends {
+      if from == start or reached.has(from) { reached.add(to) }
+    }
+  }
+
+  reached.has(start)
+}
+
+test "it says that the notes disagree for just the codes that they lead back to" (drawn: Sends) {
+  sends = drawn.filter(((from, to)) => from != to)
+  rows = sends.map(((from, to)) => "{from.code},boatman,{to.code},Why.\n")
+  var visit = Visit.with_notes(rows.join(""))
+  var frame = visit.press("boatman porter\r")
+  for _ in Crew.all {
+    selected = visit.browser().selected_code().map(id => visit.book.tree.code(id))
+    crew = Crew.all.first_where(each => each.code == selected) else panic("the words find the crew")
+    expect frame.text().contains("The notes disagree") == comes_back(sends, crew)
+    frame = visit.press(down)
+  }
+}
