@@ -114,9 +114,11 @@ fn selection_details(found: Search, book: Classification, code: Id) {
       ui.text(note_text(note, book), style: recommended)
     }
 
-    note = found.notes_excluding(book, code).first() else return
+    excluding = found.notes_excluding(book, code)
+    disputed = excluding.first_where(note => note.is_contradicted(book.tree, found.notes, code))
+    note = disputed else excluding.first() else return
     ui.text(note_text(note, book), style: warning)
-    if note.is_contradicted(book.tree, found.notes, code) {
+    if disputed is not none {
       ui.text("The notes disagree, so ask which is the main work.", style: warning)
     }
   })
