@@ -443,3 +443,8 @@ test "it says that the notes disagree for just the codes that they lead back to"
     frame = visit.press(down)
   }
 }
+
+test "falling back to an excluded group says that it went against the note" {
+  expect record_after("fisher for the family\r{down} {down} u")
+    .ends_with("so fell back to 622, despite the note that sends it to 6340\n")
+}
