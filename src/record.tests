@@ -57,3 +57,21 @@ test "the route says whether she followed a note or went against it" {
     "Chose 6222 River and lake fishers, found by \"fishes\", despite the note that sends it to 6340\n"
   )
 }
+
+test "however she ends at a code, the route says so just if a note excludes it" {
+  book = sample.load()
+  current = Inquiry.new(book, "fishes for the family", none)
+  for first in 1..book.tree.categories.size {
+    for second in 1..=first {
+      finished = if first == second {
+        current.choose(book, first)
+      } else {
+        current.fall_back(book, [first, second])
+      }
+
+      // In the sample, a group's code begins the code of everything in it.
+      expect text(finished, book).contains("despite the note that sends it to 6340")
+        == book.tree.code(finished.code).starts_with("622")
+    }
+  }
+}
