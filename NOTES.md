@@ -19,7 +19,7 @@
 - A code is a candidate if all the words of one of its phrases were heard. Part of a phrase counts only if no phrase has more of the words, and no whole one has as many.
 - The title of a code that has no narrower ones counts as a phrase.
 - Notes' destinations come first, then whole phrases with the longest first, and then parts of phrases. Ties keep the index's order.
-- Words are matched without grammar, so "doesn't sell fish" matches a note on "sell fish". An excluded code can still be chosen, and the route then says that it went against the note.
+- Words are matched without grammar, so "doesn't sell fish" matches a note on "sell fish". An excluded code can still be chosen or be the fallback, and the route then says that it went against the note.
 - Notes match the latest search's words and their local meanings. In the tree, a destination is added only to lists that have a code which the note excludes.
 - A note whose destination is inside its own category is a mistake in the classification.
 - A quoted cell may run over several lines. A quote that was left open is reported at its row's first line.

@@ -137,7 +137,8 @@ fn describe_findings(found: Search, book: Classification) -> List<Text> {
 fn describe_decision(finished: Record, book: Classification) -> Text {
   match finished.decision {
     :chosen => describe_choice(finished, book)
-    :fallback(undecided) => describe_fallback(undecided, finished.code, book)
+    :fallback(undecided) =>
+      describe_fallback(undecided, finished.code, book) + overruled_notes(finished, book)
   }
 }
 
@@ -163,10 +164,13 @@ fn describe_choice(finished: Record, book: Classification) -> Text {
     line.add(", following the note on {book.tree.code(note.category)}")
   }
 
-  for note in finished.search.notes_excluding(book, finished.code) {
-    line.add(", despite the note that sends it to {book.tree.code(note.destination)}")
-  }
-
+  line.add(overruled_notes(finished, book))
   if not finished.is_complete { line.add(", which has narrower codes") }
   line
+}
+
+fn overruled_notes(finished: Record, book: Classification) -> Text {
+  finished.search.notes_excluding(book, finished.code)
+    .map(note => ", despite the note that sends it to {book.tree.code(note.destination)}")
+    .join("")
 }
