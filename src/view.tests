@@ -448,3 +448,10 @@ test "falling back to an excluded group says that it went against the note" {
   expect record_after("fisher for the family\r{down} {down} u")
     .ends_with("so fell back to 622, despite the note that sends it to 6340\n")
 }
+
+test "the last person's \"Printed\" isn't shown beside the next one's words" {
+  var visit = Visit.new()
+  visit.state.notice = "Printed 3152 Riverboat captains and pilots"
+  expect visit.press("").text().contains("Printed 3152")
+  expect not visit.press("boatman\re").text().contains("Printed")
+}
