@@ -455,3 +455,16 @@ test "the last person's \"Printed\" isn't shown beside the next one's words" {
   expect visit.press("").text().contains("Printed 3152")
   expect not visit.press("boatman\re").text().contains("Printed")
 }
+
+test "whatever she presses, nothing says that a person in progress was printed" (
+  choices: List<u8>,
+) {
+  var visit = Visit.new()
+  visit.state.notice = "Printed 3152 Riverboat captains and pilots"
+  _ = visit.press("boatman\r")
+  for choice in choices.first_items(20) {
+    events = visit.session.active_events()
+    visit.session.send_event(events[choice % events.size])
+    expect not visit.press("").text().contains("Printed")
+  }
+}
