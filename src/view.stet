@@ -57,9 +57,8 @@ fn words_screen(edit state: App, book: Classification) {
       ui.text("The record will keep the first words: {current.inquiry.original_words}")
     } else {
       ui.text("Type the person's own words, and press Enter.")
+      ui.text(state.notice, style: Style { color: :green })
     }
-
-    ui.text(state.notice, style: Style { color: :green })
   })
 
   if state.is_rewording and ui.is_pressed(:escape, help: "back") { state.is_rewording = false }
