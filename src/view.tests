@@ -468,3 +468,11 @@ test "whatever she presses, nothing says that a person in progress was printed" 
     expect not visit.press("").text().contains("Printed")
   }
 }
+
+const sentence = "Fishing mainly to feed the household is subsistence work. "
+
+test "long notes don't push the features off the screen" {
+  long = sentence.repeat(7)
+  var visit = Visit.with_notes("622,family,6340,{long}\n6340,sells,6222,{long}\n")
+  expect cells(visit.press("fisher, family, sells\r").text(), "Task") != []
+}
