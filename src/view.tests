@@ -476,3 +476,14 @@ test "long notes don't push the features off the screen" {
   var visit = Visit.with_notes("622,family,6340,{long}\n6340,sells,6222,{long}\n")
   expect cells(visit.press("fisher, family, sells\r").text(), "Task") != []
 }
+
+test "with notes of any length, she sees the candidates, the features and how each note begins" {
+  (first, second) = (sentence.repeat(each(1, 3, 40)), sentence.repeat(each(1, 3, 40)))
+  var visit = Visit.with_notes("622,family,6340,{first}\n6340,sells,6222,{second}\n")
+  visit.session = ui.Session.new((each(80, 200), each(24, 30, 60)))
+  visit.state.region = "Upper River"
+  screen = visit.press("mariscador, family, sells\r").text()
+  expect screen.contains("excluded: see 6340") and screen.contains("excluded: see 6222")
+  expect screen.contains("622 → 6340: Fishing") and screen.contains("6340 → 6222: Fishing")
+  expect screen.contains("The notes disagree") and cells(screen, "Task") != []
+}
