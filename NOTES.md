@@ -27,6 +27,7 @@
 - A local name's words have to be typed together and in order. Its meaning is added to the typed words and doesn't replace them, and isn't looked up as a local name again.
 - The regions are those that synonyms.csv names. She's asked for one at the start, unless `--region` gives it. It stays for the next person, and changing it searches the words again.
 - The comparison shows only the features that differ among the columns on the screen. A value that isn't recorded shows as "?", and counts as a difference.
+- Below the list, a long note is cut short, to three rows on a terminal of 24. The record has all of it, and Enter shows that without printing it.
 - Marks are dropped when the list changes.
 - If one undecided candidate holds the others, it's the fallback. A lone candidate has no fallback. With no candidates, the words can be printed with no code, marked as incomplete.
 - The route keeps her detours, but not moves within a list or a record that she backed out of.

@@ -15,10 +15,15 @@ const recommended = Style { color: :green }
 const warning = Style { color: :yellow }
 
 pub fn show(edit browser: Browser, book: Classification) {
+  // A note gets at most a seventh of the rows, to leave room for the candidates and the features.
+  ui.with_size((_, rows) => show_with(edit browser, book, note_rows: max(rows / 7, 1)))
+}
+
+fn show_with(edit browser: Browser, book: Classification, note_rows: Size) {
   heard_words(browser.inquiry)
   candidate_list(edit browser, book)
   if browser.selected_code() is some(code) {
-    selection_details(browser.inquiry.search.value, book, code)
+    selection_details(browser.inquiry.search.value, book, code, note_rows)
     comparison_view.show(browser, book)
   }
 
@@ -104,28 +109,27 @@ fn reason(found: Search, book: Classification, code: Id) -> Run {
   }
 }
 
-fn selection_details(found: Search, book: Classification, code: Id) {
+fn selection_details(found: Search, book: Classification, code: Id, note_rows: Size) {
   ui.column(padding: (1, 0), () => {
     groups =
       book.tree.lineage(book.tree.categories[code].parent).map(group => book.tree.name(group))
     ui.label(if groups.is_empty() { "A top group" } else { "In {groups.join(" ‹ ")}" }, style: dim)
 
-    if found.note_sending_to(code) is some(note) {
-      ui.text(note_text(note, book), style: recommended)
-    }
+    if found.note_sending_to(code) is some(note) { show_note(note, book, recommended, note_rows) }
 
     excluding = found.notes_excluding(book, code)
     disputed = excluding.first_where(note => note.is_contradicted(book.tree, found.notes, code))
     note = disputed else excluding.first() else return
-    ui.text(note_text(note, book), style: warning)
+    show_note(note, book, warning, note_rows)
     if disputed is not none {
       ui.text("The notes disagree, so ask which is the main work.", style: warning)
     }
   })
 }
 
-fn note_text(note: Note, book: Classification) -> Text {
-  "{book.tree.code(note.category)} → {book.tree.code(note.destination)}: {note.text}"
+fn show_note(note: Note, book: Classification, style: Style, max_rows: Size) {
+  text = "{book.tree.code(note.category)} → {book.tree.code(note.destination)}: {note.text}"
+  ui.column(height: :at_most(max_rows), () => ui.text(text, style: style))
 }
 
 fn fallback_line(browser: Browser, book: Classification, finished: Record) {
