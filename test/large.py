@@ -7,14 +7,14 @@ from keyboard import Program, write_classification
 codes = [(f"{n:0{size}}", f"{n:0{size}}"[:-1], f"Title {size}x{n}") for size in range(1, 5) for n in range(10**size)]
 leaves = [code for code, _, _ in codes if len(code) == 4]
 
-# "common" finds every code, and "chain" matches 200 notes, each of which excludes the last one's
+# "common" finds every code, and "chain" matches 800 notes, each of which excludes the last one's
 # destination.
 write_classification(
     "book",
     codes=codes,
     index=[(f"common job{n} kind{n % 97}*", leaves[n % len(leaves)]) for n in range(100_000)],
     synonyms=[(f"Region {n % 50}", f"local{n}", f"job{n} kind{n % 97}") for n in range(20_000)],
-    notes=[(leaves[n], "chain" if n < 200 else f"case{n}", leaves[n + 1], "Why.") for n in range(5_000)],
+    notes=[(leaves[n], "chain" if n < 800 else f"case{n}", leaves[n + 1], "Why.") for n in range(5_000)],
     features=[(code, f"Feature {n}", f"value {code[-1]}") for code in leaves for n in range(5)],
 )
 
@@ -36,7 +36,7 @@ program.press("common\r", then="10,000 candidates")
 lap("every code")
 program.press("\x1b[B" * 20 + "up", then="Printed no code")
 lap("20 moves and the fallback")
-program.press("common chain\r\rp", then="Printed 0200")
+program.press("common chain\r\rp", then="Printed 0800")
 lap("a chain of notes")
 story = " ".join(f"word{n}" for n in range(500))
 program.press(f"\x1b[200~{story} job9 kind9\x1b[201~\r\rp", then="Printed 0009")
