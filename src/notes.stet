@@ -108,23 +108,32 @@ pub fn offer(codes: Tree, matched: [Note], listed: [Id]) -> List<Id> {
   destinations + all.filter(code => not is_destination(matched, code))
 }
 
+// A code that can't be placed until those in `above` have been.
+data Waiting { code: Id, above: List<Id> }
+
 // A destination may be excluded too, and then it waits for its own destination.
 fn in_order(codes: Tree, matched: [Note], destinations: [Id]) -> List<Id> {
   claim every code in destinations { result.has(code) }
   claim every code in result { destinations.has(code) }
   claim every at, code in result { may_go_below(codes, matched, result[..at], code) }
 
-  var waiting = copy destinations, offered = List<Id>()
+  var waiting = destinations.map(code => Waiting { code, above: due_above(codes, matched, code) })
+  var offered = List<Id>()
   while not waiting.is_empty() {
-    invariant every code in destinations { offered.has(code) or waiting.has(code) }
-    invariant every code in waiting { destinations.has(code) }
+    invariant every code in destinations {
+      offered.has(code) or waiting.any(each => each.code == code)
+    }
+
+    invariant every each in waiting {
+      destinations.has(each.code) and may_go_below(codes, matched, each.above, each.code)
+    }
 
     // A code that's been placed stays right, since the rest go below it.
     invariant every at, code in offered { may_go_below(codes, matched, offered[..at], code) }
 
-    next = waiting.find_where(code => can_go_next(codes, matched, offered, code))
+    next = waiting.find_where(each => each.above.all(code => offered.has(code)))
       else panic("only a circle could hold up every code, and a circle holds up none")
-    offered.push(waiting.remove(next))
+    offered.push(waiting.remove(next).code)
   }
 
   offered
@@ -142,12 +151,11 @@ spec fn may_go_below(codes: Tree, matched: [Note], above: [Id], code: Id) -> Boo
   }
 }
 
-fn can_go_next(codes: Tree, matched: [Note], offered: [Id], code: Id) -> Bool {
-  claim if result { may_go_below(codes, matched, offered, code) }
+// Returns where the notes send a code, apart from destinations that lead back to it.
+fn due_above(codes: Tree, matched: [Note], code: Id) -> List<Id> {
+  claim may_go_below(codes, matched, result, code)
 
-  matched.all(
-    note => not note.excludes(codes, code)
-      or offered.has(note.destination)
-      or note.is_contradicted(codes, matched, code)
-  )
+  matched
+    .filter(note => note.excludes(codes, code) and not note.is_contradicted(codes, matched, code))
+    .map(note => note.destination)
 }
