@@ -109,7 +109,7 @@ fn interview(edit state: App, book: Classification) -> ui.Ending {
   claim after App.take_confirmed returned some(_) { print_record called }
   claim after run_on_screen returned _ { App.take_confirmed called }
   claim if succeeds { print_record never failed }
-  claim never uses io.write_stdout except [print_record, run_on_screen]
+  claim never uses Stdout except [print_record, run_on_screen]
 
   loop {
     ending = run_on_screen(edit state, book)
@@ -122,7 +122,7 @@ fn interview(edit state: App, book: Classification) -> ui.Ending {
 }
 
 fn run(options: Options) -> ui.Ending {
-  claim never uses io.write_stdout except [interview]
+  claim never uses Stdout except [interview]
 
   book = load(options.folder.path())
   var state = App.new(book, named_region(options, book))
