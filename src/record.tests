@@ -75,3 +75,24 @@ test "however she ends at a code, the route says so just if a note excludes it" 
     }
   }
 }
+
+// The claims about a record's text assume that making it returns.
+test "any words, and any route through the tree, make a record with a line for each step" (
+  typed: Text,
+  picks: List<u8>,
+  gives_up: Bool,
+) {
+  book = sample.load()
+  var current = Inquiry.new(book, "mariscador {typed} for the family", "Upper River")
+  groups = picks.first_items(8).map(pick => Int(pick) % book.tree.categories.size)
+  for group in groups { current.open(book, group) }
+  finished = match current.candidates.last() {
+    some(code) if not gives_up => current.choose(book, code)
+    else => current.fall_back(book, current.candidates)
+  }
+
+  lines = text(finished, book).lines().map(line => Text(line))
+  expect lines[2].starts_with("Words:   mariscador ") and lines[2].ends_with(" for the family")
+  steps = lines[5..].map(line => Text(line.cut_text(". ").1 else panic("a step has no number")))
+  expect steps.count(step => step.starts_with("Opened ")) == groups.size
+}
