@@ -5,6 +5,9 @@
 - **Does a note count when the words didn't find its category?** For now it does, since the spec only asks that it match the words. So a note's words should describe the whole case ("sell fish", and not just "sell").
 - **Who decides that candidates can't be told apart?** For now the interviewer does, with one key. The finder shows the fallback, and never takes it for her.
 - **What's the fallback for candidates in different top groups?** They share no parent, so for now the record has no code, and is marked incomplete.
+- **Does a record have to survive a power cut, or a full disk?** For now records go to standard output, so "Printed" means that the system has the record, and not that it's on the disk. A write that fails partway is reported, but leaves a fragment that the next run's first record joins. The alternative is a file of records that the program appends to and syncs itself.
+- **Are "Solimões" and "Solimoes" one region?** For now they're two, each with its own rows of synonyms.csv, since only case is ignored in a region's name. Ignoring accents would forgive a typo, but could merge two real places.
+- **May a cell have a line break?** For now it may, as spreadsheets write them. So two stray quotes, such as ditto marks, can make one cell of the rows between them, and that loads with no complaint. The alternative is to refuse every line break in a cell.
 
 ## Rules that must always hold
 1. When a note matches what I typed, its destination is offered, above the category that excludes it and above every code in that category.

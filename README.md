@@ -42,7 +42,7 @@ It's six CSV files in UTF-8, each with a header. All but codes.csv may have no o
 | features.csv | code, feature, value | Something that distinguishes this code, and those below it that have no value of their own |
 | fillers.csv | word | A word such as "the", which phrases and notes don't need |
 
-Case, accents and punctuation don't count, and neither does the order of a phrase's or a note's words. In those two, `fish*` stands for any word that begins with "fish". Any other `*` in a phrase, a note's words, a synonym or a filler is a mistake.
+Case, accents and punctuation don't count in the words that are matched, and neither does the order of a phrase's or a note's words. In those two, `fish*` stands for any word that begins with "fish". Any other `*` in a phrase, a note's words, a synonym or a filler is a mistake.
 
 ## What's proved
 These follow the rules in NOTES.md. They hold for any classification once it's loaded, and for the calls that return. What was *heard* is the typed words, and the meanings of the region's own local names among them.
@@ -52,7 +52,7 @@ These follow the rules in NOTES.md. They hold for any classification once it's l
 3. **The fallback** is the nearest category that holds the marked candidates, or all of them if fewer than two are marked. There's one unless the list has just one candidate. Only a candidate in the current list can be marked.
 4. **Incomplete codes.** A fallback is never complete, and a chosen code is complete exactly when no code has it as a parent. The record's text says which it is.
 5. **The route** begins with a search for the first words. Each later search, opened group and return to the matches adds one step, and nothing changes the first words or an earlier step. The record's text has its code, the first words and a numbered line for each step, in order, with control characters replaced. A search's line has its words. The region, the rest of the route's wording and the line about the decision are only tested.
-6. **Printing.** Confirming takes the record that was proposed, and that has the route so far. When the screen closes without an error, a confirmed record's text is written to standard output, or else it's sent to standard error and the run fails. No other record is written from there. The proof doesn't follow a record through the screen, so it's only tested that `p` alone confirms one, and that it outlasts a signal or a failing terminal.
+6. **Printing.** Confirming takes the record that was proposed, and that has the route so far. When the screen closes without an error, a confirmed record's text is written to standard output, or else it's sent to standard error and the run fails. Apart from the screen, nothing else in the interview writes to standard output. The screen and the write share one handler for signals. The proof doesn't follow a record through the screen, so it's only tested that `p` alone confirms one, and that it outlasts each signal, a stalled reader or a failing terminal.
 7. **Mistakes.** A file is decoded exactly when it's UTF-8, and otherwise the mistake has its name and its first line that isn't. Finding other mistakes, reporting them, and that what's loaded is what the files say, are only tested.
 
 The screen, what each key does and comparing features are only tested too. Generated inputs compare the tree, word matching, ranking, the notes' order and the keys with plain models. That the notes can always be put in order is checked at run time, and so is that a code's position is in the tree.
@@ -66,4 +66,4 @@ The screen, what each key does and comparing features are only tested too. Gener
 | app, view, browser_view, comparison_view | The interface's state, its screens and its keys |
 | main | The command line, the terminal and standard output |
 
-The scripts in test/ type into the built program. One uses 11,110 codes and 100,000 phrases, which load in about a quarter of a second.
+The scripts in test/ type into the built program. One stops it while its output is stalled. Another uses 11,110 codes and 100,000 phrases, which load in about a quarter of a second.
