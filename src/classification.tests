@@ -1,7 +1,9 @@
 import csv
+import ./inquiry { Inquiry }
 import ./sample
 import ./search
 import ./sheet { Mistake }
+import ./synonyms { Region }
 
 fn sample_lines(file: Str) -> List<Text> {
   sample.read_file(file).utf8_lossy().lines().map(line => Text(line))
@@ -111,4 +113,38 @@ test "a * is accepted just where it makes a stem, in every column of words" {
   } else {
     expect load_with(file, 2, row) fails Mistake(found) and found.file == file and found.line == 2
   }
+}
+
+// Loads the sample with the whole text of one file replaced.
+fn load_with_text(file: Str, text: Str) -> Classification {
+  load(name => if name == file { copy text.bytes } else { sample.read_file(name) })
+}
+
+// Returns the code numbers that the words offer, from the top of the list down.
+fn offered(book: Classification, typed: Str, region: Region?) -> List<Text> {
+  Inquiry.new(book, typed, region).candidates.map(id => Text(book.tree.code(id)))
+}
+
+test "two ditto marks are refused at the first, and don't swallow the rows between them" {
+  var lines = sample_lines("notes.csv")
+  lines[2] = `622,fish* to eat,6340,"`
+  lines[7] = `61,grow* for the family,6310,"`
+  expect load_with_text("notes.csv", lines.join("\n")) fails Mistake {
+    file: "notes.csv",
+    line: 3,
+    ..,
+  }
+}
+
+test "a quoted cell may have commas and doubled quotes, but no line break" {
+  above = sample_lines("notes.csv").join("\r\n")
+  book = load_with_text(
+    "notes.csv",
+    above + "\r\n" + `835,tow*,9331,"Says ""tow"", with a comma"` + "\r\n",
+  )
+  expect offered(book, "deckhand towing", none) == ["9331", "8351"]
+  expect book.notes.last()?.text == `Says "tow", with a comma`
+
+  broken = "{above}\r\n835,tow*,9331,\"Two{each("\r\n", "\n", "\r")}lines\"\r\n"
+  expect load_with_text("notes.csv", broken) fails Mistake { file: "notes.csv", line: 14, .. }
 }
