@@ -66,3 +66,46 @@ test "a quote that's added anywhere in a row is reported at that row" (
   expect titles(if has_crlf { text.replace("\n", "\r\n") } else { text }) fails Mistake(found)
     and found.line == sound.count("\n") + 1
 }
+
+// `read` is none for a cell that doesn't close its quote, or closes one that it didn't open.
+table Piece | written: Str       | read: Str? {
+  word      | `Pilots`           | `Pilots`
+  quoted    | `"Nets, 2"" mesh"` | `Nets, 2" mesh`
+  ditto     | `"`                | none
+  opening   | `"Nets`            | none
+  closing   | `lines"`           | none
+}
+
+table Break | written: Str {
+  lf        | "\n"
+  crlf      | "\r\n"
+  cr        | "\r"
+}
+
+data Line { title: Piece, remarks: Piece, end: Break }
+
+type Lines = List<Line> where it.size <= 5
+
+test "each line is a row of its own, or the file is refused at the first that isn't" (
+  sound_lines: u8,
+  drawn: Lines,
+) {
+  // A quote may be left open in the header too, or in a column that isn't read.
+  heading = Line { title: :word, remarks: each(:word, :ditto, :opening), end: :lf }
+  lines = [heading] + List.filled(sound_lines % 3, Line { ..heading, remarks: :quoted }) + drawn
+  var text = ""
+  for at, line in lines {
+    start = if at == 0 { "code,title" } else { "{at},{line.title.written}" }
+    text.add("{start},{line.remarks.written}{line.end.written}")
+  }
+
+  unsound = lines.find_where(line => {
+    line.title.read is none or line.remarks.read is none or line.end is :cr
+  })
+
+  if unsound is some(at) {
+    expect titles(text) fails Mistake(found) and found.line == at + 1
+  } else {
+    expect titles(text) == lines[1..].filter_map(line => line.title.read).map(title => Text(title))
+  }
+}
