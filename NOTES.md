@@ -7,7 +7,6 @@
 - **What's the fallback for candidates in different top groups?** They share no parent, so for now the record has no code, and is marked incomplete.
 - **Does a record have to survive a power cut, or a full disk?** For now records go to standard output, so "Printed" means that the system has the record, and not that it's on the disk. A write that fails partway is reported, but leaves a fragment that the next run's first record joins. The alternative is a file of records that the program appends to and syncs itself.
 - **Are "Solimões" and "Solimoes" one region?** For now they're two, each with its own rows of synonyms.csv, since only case is ignored in a region's name. Ignoring accents would forgive a typo, but could merge two real places.
-- **May a cell have a line break?** For now it may, as spreadsheets write them. So two stray quotes, such as ditto marks, can make one cell of the rows between them, and that loads with no complaint. The alternative is to refuse every line break in a cell.
 
 ## Rules that must always hold
 1. When a note matches what I typed, its destination is offered, above the category that excludes it and above every code in that category.
@@ -17,6 +16,7 @@
 5. My choice prints with the words that I first typed, and every step that I took.
 6. A choice that I confirmed is never lost in silence, and nothing prints that I didn't confirm.
 7. A classification with a mistake in it is refused with the file and the line, and is never half loaded.
+8. No row of a classification is ever taken as part of another row.
 
 ## Other rules
 - A code is a candidate if all the words of one of its phrases were heard. Part of a phrase counts only if no phrase has more of the words, and no whole one has as many.
@@ -25,7 +25,6 @@
 - Words are matched without grammar, so "doesn't sell fish" matches a note on "sell fish". An excluded code can still be chosen or be the fallback, and the route then says that it went against the note.
 - Notes match the latest search's words and their local meanings. In the tree, a destination is added only to lists that have a code which the note excludes.
 - A note whose destination is inside its own category is a mistake in the classification.
-- A quoted cell may run over several lines. A quote that was left open is reported at its row's first line.
 - Parents that go round in a circle are reported at a row that's in the circle.
 - A local name's words have to be typed together and in order. Its meaning is added to the typed words and doesn't replace them, and isn't looked up as a local name again.
 - The regions are those that synonyms.csv names. She's asked for one at the start, unless `--region` gives it. It stays for the next person, and changing it searches the words again.

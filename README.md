@@ -33,6 +33,8 @@ Each record goes to standard output as soon as it's confirmed. The first command
 ## A classification
 It's six CSV files in UTF-8, each with a header. All but codes.csv may have no other rows. A mistake stops the program, which names the file and the line.
 
+Each row is one line, which may end in LF or CR LF. A cell in quotes may have commas and doubled quotes, but no cell may have a line break. So a quote that isn't closed on its own line, such as a ditto mark, is a mistake at that line.
+
 | File | Columns | What a row says |
 |-|-|-|
 | codes.csv | code, parent, title | A code in the tree. A top group's parent is blank |

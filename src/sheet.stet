@@ -21,29 +21,32 @@ pub fn decode(file: Str, bytes: [u8]) -> Text {
   fail Mistake { file, line: at + 1, message: "the text isn't UTF-8" }
 }
 
-// Returns the rows that aren't blank. The header has to name each of `columns`, in any order.
+const unclosed_quote = "a quote isn't closed on this line, and a cell can't have a line break"
+
+// Returns the rows that aren't blank, each of which is one line. The header has to name each of
+// `columns`, in any order.
 pub fn rows(file: Str, text: Str, columns: [Str]) -> List<Row> {
   read_rows(file, text, columns) catch csv.ParseError(e) {
-    line = start_of_row(text, e.line)
-    detail = if line == e.line { "" } else { "a quote in this row runs on to line {e.line}, and " }
-    fail Mistake { file, line, message: "{detail}{e.kind.message()}" }
+    // The reader follows an open quote into the lines below, so it may only fail further down.
+    if text.lines().first_items(e.line).find_where(line => line.count("\"") % 2 == 1) is some(at) {
+      fail Mistake { file, line: at + 1, message: unclosed_quote }
+    }
+
+    fail Mistake { file, line: e.line, message: "{e.kind.message()}" }
   }
 }
 
-// Returns the first line of the row that `line` is in. A line break between quotes doesn't end a
-// row.
-fn start_of_row(text: Str, line: Size) -> Int {
-  var start = 1, quotes = 0
-  for at, above in text.lines()[..line - 1] {
-    quotes += above.count("\"")
-    if quotes % 2 == 0 { start = at + 2 }
+// CSV allows a line break between quotes, but then two stray ones would swallow the rows between
+// them.
+fn refuse_line_breaks(file: Str, line: Int, cells: [Text]) {
+  if cells.any(cell => cell.has('\n') or cell.has('\r')) {
+    fail Mistake { file, line, message: unclosed_quote }
   }
-
-  start
 }
 
 fn read_rows(file: Str, text: Str, columns: [Str]) -> List<Row> {
   var reader = csv.named_reader(text, ',')
+  refuse_line_breaks(file, reader.line, reader.names)
   reader.rename_columns(name => unicode.name_key(name))
   for column in columns {
     if not reader.names.any(name => name == column) {
@@ -53,6 +56,7 @@ fn read_rows(file: Str, text: Str, columns: [Str]) -> List<Row> {
 
   var found = List<Row>()
   while reader.next() {
+    refuse_line_breaks(file, reader.line, reader.row)
     var cells = Map<Text, Text>()
     for column in columns {
       cell = reader.get(column) else panic("the header has this column")
@@ -67,7 +71,7 @@ fn read_rows(file: Str, text: Str, columns: [Str]) -> List<Row> {
   found
 }
 
-// Returns the cell on one line, with single spaces, or none if it's blank.
+// Returns the cell with single spaces, or none if it's blank.
 pub fn Row.optional(self, column: Str) -> Text? {
   cell = @cells.get(column) else panic("only the columns that were asked for are read")
   if cell.is_empty() { none } else { cell }

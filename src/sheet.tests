@@ -5,7 +5,7 @@ fn titles(text: Str) -> List<Text> {
 fn mistake(line: Int, message: Str) -> Mistake { Mistake { file: "x.csv", line, message } }
 
 test "a spreadsheet's export is read" {
-  text = "\u{feff}Title, Code ,remarks\r\n\" Net,\r\n  makers \",1,x\r\n,,\r\n\r\nPilots,2,\r\n"
+  text = "\u{feff}Title, Code ,remarks\r\n\" Net,\t  makers \",1,x\r\n,,\r\n\r\nPilots,2,\r\n"
   expect titles(text) == ["Net, makers", "Pilots"]
 }
 
@@ -34,7 +34,7 @@ test "a file that isn't UTF-8 is refused at the first line that isn't" {
 test "a stray opening quote is reported at its own row, and not at the next quote" {
   expect titles("code,title\n1,\"Pilots\n2,Cooks\n3,\"Nets, lines\"\n") fails mistake(
     2,
-    "a quote in this row runs on to line 4, and there's text after a cell's closing quote",
+    "a quote isn't closed on this line, and a cell can't have a line break",
   )
 }
 
@@ -42,7 +42,6 @@ table Cell | written: Str {
   plain    | "Pilots"
   comma    | "\"Nets, lines\""
   inches   | "\"Nets of 2\"\"\""
-  wrapped  | "\"Nets\nand lines\""
   leading  | "\", and others\""
 }
 
