@@ -148,3 +148,24 @@ test "a quoted cell may have commas and doubled quotes, but no line break" {
   broken = "{above}\r\n835,tow*,9331,\"Two{each("\r\n", "\n", "\r")}lines\"\r\n"
   expect load_with_text("notes.csv", broken) fails Mistake { file: "notes.csv", line: 14, .. }
 }
+
+fn load_with_synonyms(added: Str) -> Classification {
+  load_with_text("synonyms.csv", sample.read_file("synonyms.csv").utf8_lossy() + added)
+}
+
+test "a region that's spelled with other accents or punctuation is refused, and not split in two" {
+  expect load_with_synonyms(
+    "Solimões,varejador,paddler\nSolimoes,juticultor,grows jute\n"
+  ) fails Mistake(at)
+    and (at.file, at.line) == ("synonyms.csv", 20)
+    and at.message.contains("\"Solimões\"")
+    and at.message.contains("\"Solimoes\"")
+
+  expect load_with_synonyms("Upper-River,juticultor,grows jute\n") fails Mistake { line: 19, .. }
+}
+
+test "a region that's spelled with other case or spacing is the same one" {
+  book = load_with_synonyms("upper  river,juticultor,grows jute\n")
+  expect book.synonyms.regions == ["Upper River", "Estuary", "Lakes"]
+  expect offered(book, "juticultor", "Upper River").first() == "6111"
+}

@@ -193,3 +193,15 @@ test "keys print the same records however quickly they come" (keys: Keys) {
   run_as_written()
   expect records_at_pace(keys, 0s) == records_at_pace(keys, 1s)
 }
+
+test "--region ignores accents and punctuation, and the record has the file's spelling" {
+  run_as_written()
+  Fs.files["sample/synonyms.csv"] =
+    concat([sample.read_file("synonyms.csv"), "Solimões,varejador,paddler\n"])
+  Env.arguments = ["sample", "--region", each("solimoes", "SOLIMÕES", "Solimoes.")]
+  Stdin.after(1s, "varejador\r\rp")
+  Stdin.after(2s, quit)
+  expect main() == 0 and printed().size == 1
+  expect printed()[0].starts_with("Code:    9331 Canoe paddlers\n")
+  expect printed()[0].contains("\nRegion:  Solimões\n")
+}
