@@ -6,7 +6,6 @@
 - **Who decides that candidates can't be told apart?** For now the interviewer does, with one key. The finder shows the fallback, and never takes it for her.
 - **What's the fallback for candidates in different top groups?** They share no parent, so for now the record has no code, and is marked incomplete.
 - **Does a record have to survive a power cut, or a full disk?** For now records go to standard output, so "Printed" means that the system has the record, and not that it's on the disk. A write that fails partway is reported, but leaves a fragment that the next run's first record joins. The alternative is a file of records that the program appends to and syncs itself.
-- **Are "Solimões" and "Solimoes" one region?** For now they're two, each with its own rows of synonyms.csv, since only case is ignored in a region's name. Ignoring accents would forgive a typo, but could merge two real places.
 
 ## Rules that must always hold
 1. When a note matches what I typed, its destination is offered, above the category that excludes it and above every code in that category.
@@ -17,6 +16,7 @@
 6. A choice that I confirmed is never lost in silence, and nothing prints that I didn't confirm.
 7. A classification with a mistake in it is refused with the file and the line, and is never half loaded.
 8. No row of a classification is ever taken as part of another row.
+9. All of a region's synonyms apply in it, or the classification is refused.
 
 ## Other rules
 - A code is a candidate if all the words of one of its phrases were heard. Part of a phrase counts only if no phrase has more of the words, and no whole one has as many.
@@ -28,6 +28,7 @@
 - Parents that go round in a circle are reported at a row that's in the circle.
 - A local name's words have to be typed together and in order. Its meaning is added to the typed words and doesn't replace them, and isn't looked up as a local name again.
 - The regions are those that synonyms.csv names. She's asked for one at the start, unless `--region` gives it. It stays for the next person, and changing it searches the words again.
+- Names with different words are different regions, so "UpperRiver" isn't "Upper River". Spaces around punctuation are only spacing, so "Upper - River" is "Upper-River".
 - The comparison shows only the features that differ among the columns on the screen. A value that isn't recorded shows as "?", and counts as a difference.
 - Below the list, a long note is cut short, to three rows on a terminal of 24. The record has all of it, and Enter shows that without printing it.
 - Marks are dropped when the list changes.

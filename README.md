@@ -46,6 +46,8 @@ Each row is one line, which may end in LF or CR LF. A cell in quotes may have co
 
 Case, accents and punctuation don't count in the words that are matched, and neither does the order of a phrase's or a note's words. In those two, `fish*` stands for any word that begins with "fish". Any other `*` in a phrase, a note's words, a synonym or a filler is a mistake.
 
+Regions' names that differ only in case or spacing are one region, which is shown and printed as the file first spells it. A name that has the same words as an earlier row's, but other accents or punctuation, is a mistake at the later row. `--region` ignores all four.
+
 ## What's proved
 These follow the rules in NOTES.md. They hold for any classification once it's loaded, and for the calls that return. What was *heard* is the typed words, and the meanings of the region's own local names among them.
 

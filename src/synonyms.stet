@@ -15,15 +15,40 @@ pub data Synonyms { regions: List<Region>, all: List<Synonym> }
 
 // Reads synonyms.csv.
 pub fn parse(text: Str) -> Synonyms {
-  var regions = Map<Text, Region>(), all = List<Synonym>()
+  // No region has synonyms under a second spelling, where they wouldn't apply.
+  claim if succeeds {
+    every one in result.all {
+      every other in result.all {
+        if name_words(one.region) == name_words(other.region) { one.region == other.region }
+      }
+    }
+  }
+
+  var regions = Map<List<Text>, Region>(), all = List<Synonym>()
   for row in sheet.rows("synonyms.csv", text, ["region", "local", "standard"]) {
+    invariant every key, known in regions { name_words(known) == key }
+    invariant every synonym in all { regions.get(name_words(synonym.region)) == synonym.region }
+
     name = row.required("region")
-    region = regions.get_or_insert(unicode.name_key(name), name)
+    region = regions.get_or_insert(name_words(name), name)
+    if spelling(name) != spelling(region) {
+      fail row.mistake(
+        "the region \"{name}\" differs from \"{region}\" above only in accents or punctuation"
+      )
+    }
+
     all.push(Synonym { region, local: wording(row, "local"), standard: wording(row, "standard") })
   }
 
   Synonyms { regions: regions.values(), all }
 }
+
+// Returns what tells one region from another. `name_key` comes first so that it doesn't matter how
+// a letter is encoded.
+fn name_words(name: Str) -> List<Text> { words.split(unicode.name_key(name)) }
+
+// Returns a name with its accents and punctuation, but without case or spacing.
+fn spelling(name: Str) -> Text { unicode.name_key(name).replace(" ", "") }
 
 fn wording(row: Row, column: Str) -> Wording {
   text = row.whole_words(column)
@@ -33,7 +58,7 @@ fn wording(row: Row, column: Str) -> Wording {
 }
 
 pub fn Synonyms.find_region(self, name: Str) -> Region? {
-  @regions.first_where(region => unicode.name_key(region) == unicode.name_key(name))
+  @regions.first_where(region => name_words(region) == name_words(name))
 }
 
 spec fn Wording.appears_in(self, typed: [Text], start: Int) -> Bool {
