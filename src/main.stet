@@ -75,7 +75,22 @@ fn run_on_screen(edit state: App, book: Classification) -> ui.Ending {
   ending
 }
 
+// How many bytes may have reached standard output. A write that failed may have got any way
+// through.
+spec fn bytes_sent() -> Int {
+  Stdout.write_unbuffered.calls.sum(call => match call.result {
+    :canceled | :timed_out => 0
+    :torn(size) => size
+    else => call.args.data.size
+  })
+}
+
 fn print_record(finished: Record, book: Classification) {
+  // No byte is written twice, since each write is of just the part that hasn't been sent.
+  claim before Stdout.write_unbuffered(data, _) {
+    data == "{record.text(finished, book)}\n".bytes[bytes_sent()..]
+  }
+
   claim before io.write_stdout(data) { data == "{record.text(finished, book)}\n" }
   claim before io.write_stdout(_) { io.write_stdout never returned _ }
   claim if succeeds { io.write_stdout returned _ }
