@@ -17,6 +17,7 @@
 7. A classification with a mistake in it is refused with the file and the line, and is never half loaded.
 8. No row of a classification is ever taken as part of another row.
 9. All of a region's synonyms apply in it, or the classification is refused.
+10. No byte of a record is written twice. A record that can't be finished is shown whole on standard error.
 
 ## Other rules
 - A code is a candidate if all the words of one of its phrases were heard. Part of a phrase counts only if no phrase has more of the words, and no whole one has as many.

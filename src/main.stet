@@ -75,8 +75,7 @@ fn run_on_screen(edit state: App, book: Classification) -> ui.Ending {
   ending
 }
 
-// How many bytes may have reached standard output. A write that failed may have got any way
-// through.
+// How many bytes may have reached standard output. A write that failed counts in full.
 spec fn bytes_sent() -> Int {
   Stdout.write_unbuffered.calls.sum(call => match call.result {
     :canceled | :timed_out => 0
@@ -91,9 +90,9 @@ fn print_record(finished: Record, book: Classification) {
     data == "{record.text(finished, book)}\n".bytes[bytes_sent()..]
   }
 
-  claim before io.write_stdout(data) { data == "{record.text(finished, book)}\n" }
-  claim before io.write_stdout(_) { io.write_stdout never returned _ }
-  claim if succeeds { io.write_stdout returned _ }
+  claim before Stdout.write_unbuffered(_, _) { Stdout.write_unbuffered never returned :done }
+  claim never uses Stdout except [Stdout.write_unbuffered]
+  claim if succeeds { Stdout.write_unbuffered returned :done }
   claim if fails {
     any io.print_error(shown) returned _ { shown == record.text(finished, book) }
   }
@@ -105,12 +104,30 @@ fn print_record(finished: Record, book: Classification) {
   }
 }
 
-// A signal cancels a write, even one that wouldn't have had to wait, so that gets one more try.
-fn write_despite_signal(text: Str) {
-  io.write_stdout(text) catch io.Error { reason: :canceled, .. } {
-    // A second Ctrl-C would end the program before it could show the record.
-    sockets.ignore_signals([:int], () => tasks.uncanceled(last_wait, () => io.write_stdout(text)))
+// A signal stops a write, even one that wouldn't have had to wait, so the rest gets one more try.
+fn write_despite_signal(data: [u8]) {
+  rest = write_until_stopped(data)
+  if rest.is_empty() { return }
+  if not last_try(() => write_until_stopped(rest).is_empty()) { fail output_error(:canceled) }
+}
+
+// Returns what's left to write, which `io.write_stdout` doesn't tell.
+fn write_until_stopped(data: [u8]) -> [u8] {
+  match Stdout.write_unbuffered(data, 0) {
+    :done => data[data.size..]
+    :torn(size) => data[size..]
+    :canceled | :timed_out => data
+    :failed(reason) => fail output_error(reason)
+    :malformed => fail output_error(:other)
   }
+}
+
+fn output_error(reason: system.FsError) -> io.Error { io.Error { path: "standard output", reason } }
+
+// Runs `attempt` after a signal. A second Ctrl-C is ignored meanwhile, since it would end the
+// program before it could show the record.
+fn last_try<R>(attempt: fn() -> R fails io.Error) -> R {
+  sockets.ignore_signals([:int], () => tasks.uncanceled(last_wait, attempt))
 }
 
 // The screen closes for a moment after each confirmation. That way each record is printed at once,

@@ -67,6 +67,23 @@ test "a write that a signal cancels is tried again, and a record is written only
   expect printed() == ["{record.text(finished, book)}\n"] and Stderr.bytes.is_empty()
 }
 
+test "a write that a signal cuts short goes on where it stopped, or else the record is shown" {
+  run_as_written()
+  book = sample.load()
+  finished = Inquiry.new(book, "capitão", none).choose(book, sample.id(book, "3152"))
+  whole = "{record.text(finished, book)}\n"
+  cut = each(1..whole.size)
+  Stdout.write_unbuffered.answer_next(:torn(cut))
+  if each(false, true) {
+    print_record(finished, book)
+    expect Stdout.out == whole.bytes[cut..] and Stderr.bytes.is_empty()
+  } else {
+    Stdout.write_unbuffered.answer_next(each(:canceled, :failed(:closed), :malformed))
+    expect print_record(finished, book) fails Failure { .. }
+    expect Stdout.out.is_empty() and Stderr.bytes == whole.bytes
+  }
+}
+
 test "a record that's on the screen isn't printed, however the program is stopped" {
   run_as_written()
   Stdin.after(1s, "captain\r\r")
