@@ -1,11 +1,7 @@
 # Notes
 
 ## Open questions
-- **What if matching notes send the words in a circle?** "Sells fish and keeps some for the family" can match a note from A to B and one from B to A, and both can't be on top. For now, every code in the circle is offered, each is shown as excluded, and the screen says that the notes disagree.
-- **Does a note count when the words didn't find its category?** For now it does, since the spec only asks that it match the words. So a note's words should describe the whole case ("sell fish", and not just "sell").
-- **Who decides that candidates can't be told apart?** For now the interviewer does, with one key. The finder shows the fallback, and never takes it for her.
-- **What's the fallback for candidates in different top groups?** They share no parent, so for now the record has no code, and is marked incomplete.
-- **Does a record have to survive a power cut, or a full disk?** For now records go to standard output, so "Printed" means that the system has the record, and not that it's on the disk. A write that fails partway is reported, but leaves a fragment that the next run's first record joins. The alternative is a file of records that the program appends to and syncs itself.
+None.
 
 ## Rules that must always hold
 1. When a note matches what I typed, its destination is offered, above the category that excludes it and above every code in that category.
@@ -18,11 +14,14 @@
 8. No row of a classification is ever taken as part of another row.
 9. All of a region's synonyms apply in it, or the classification is refused.
 10. No byte of a record is written twice. A record that can't be finished is shown whole on standard error.
+11. With `--records`, a record that showed "Printed" is in the file, whole and once, whatever happens next, and what the file already held never changes.
 
 ## Other rules
 - A code is a candidate if all the words of one of its phrases were heard. Part of a phrase counts only if no phrase has more of the words, and no whole one has as many.
 - The title of a code that has no narrower ones counts as a phrase.
 - Notes' destinations come first, then whole phrases with the longest first, and then parts of phrases. Ties keep the index's order.
+- If matching notes send the words in a circle, they can't all be on top. Every code in the circle is offered, each is shown as excluded, and the screen says that the notes disagree.
+- A note counts even if the words didn't find its category. So its words should describe the whole case ("sell fish", and not just "sell").
 - Words are matched without grammar, so "doesn't sell fish" matches a note on "sell fish". An excluded code can still be chosen or be the fallback, and the route then says that it went against the note.
 - Notes match the latest search's words and their local meanings. In the tree, a destination is added only to lists that have a code which the note excludes.
 - A note whose destination is inside its own category is a mistake in the classification.
@@ -33,9 +32,16 @@
 - The comparison shows only the features that differ among the columns on the screen. A value that isn't recorded shows as "?", and counts as a difference.
 - Below the list, a long note is cut short, to three rows on a terminal of 24. The record has all of it, and Enter shows that without printing it.
 - Marks are dropped when the list changes.
+- The interviewer decides that candidates can't be told apart. The finder shows the fallback, and never takes it for her.
+- Candidates in different top groups share no parent, so their fallback has no code, and is marked incomplete.
 - If one undecided candidate holds the others, it's the fallback. A lone candidate has no fallback. With no candidates, the words can be printed with no code, marked as incomplete.
 - The route keeps her detours, but not moves within a list or a record that she backed out of.
 - Esc is always a key of its own. There are no Alt keys, so Alt-B is Esc and then `b`.
 - A control character in a record prints as U+FFFD.
-- If a record can't be written, it's shown on standard error and the program stops. A record waits for a slow reader, but only for a second more after Ctrl-C or a signal.
+- With `--records FILE`, each confirmed record and its blank line are added to the end of FILE, and not to standard output. "Printed" shows once they're on the disk.
+- A missing FILE is created, but not its folder. If it isn't an ordinary file that can be opened for adding, it's named before she's asked anything, and the program stops.
+- If FILE isn't empty and doesn't end with a blank line, the next record comes after `CUT OFF: the record above isn't whole.` on a line of its own, and a blank line. A blank line may end in CR LF, but can't have spaces.
+- Several runs may add to one FILE. They take turns, a record at a time.
+- If a record can't be written, it's shown on standard error and the program stops. Whatever part of it reached FILE is taken out again, if the disk allows.
+- A record waits for a slow reader or for its turn at FILE, but only for a second more after Ctrl-C or a signal.
 - The program exits with 0 after Ctrl-Q, 130 after Ctrl-C, 2 for a command line that it can't parse, and 1 for any other failure, including an unknown region.
