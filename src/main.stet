@@ -1,4 +1,4 @@
-// occufind FOLDER [--region NAME]
+// occufind FOLDER [--region NAME] [--records FILE]
 //
 // Finds the census code for a person's own words for their work.
 import cli
@@ -20,21 +20,24 @@ import ./view
 // Finds the census code for a person's own words for their work, in the classification in FOLDER.
 data Options {
   folder: cli.File,
-  region: Text?,  // use this region's synonyms, and don't ask for one
+  region: Text?,       // use this region's synonyms, and don't ask for one
+  records: cli.File?,  // add each record to this file, and not to standard output
 }
 
-Options is cli.Cli { folder as "FOLDER", region as "-r --region NAME" }
+Options is cli.Cli {
+  folder as "FOLDER", region as "-r --region NAME", records as "--records FILE"
+}
 
 // How long the program has to finish after a signal such as SIGTERM.
 const time_to_stop = 10s
 
-// How long a record then waits for a slow reader.
+// How long a record then waits for a slow reader, or for its turn at the file.
 const last_wait = 1s
 
 type Failure { message: LogLine }
 
 // Signals are caught with no break from the screen that confirms a record until it's been printed.
-claim before print_record(_, _) inside sockets.until_signal { run_on_screen returned _ }
+claim before print_record(_, _, _) inside sockets.until_signal { run_on_screen returned _ }
 
 fn load(folder: Path) -> Classification {
   classification.load(name => io.read("{folder}/{name}")) catch e {
@@ -54,6 +57,12 @@ fn named_region(options: Options, book: Classification) -> Region? {
   fail Failure {
     message: system.unquoted_line("there's no region {name}; synonyms.csv has {known}"),
   }
+}
+
+// Creates the file if it's missing. She finds out now, and not after an interview, if it can't be
+// used.
+fn check_records(path: Path) {
+  _ = io.open_appender(path) catch e { fail Failure { message: "can't add records to {e}" } }
 }
 
 // Takes over the terminal, runs the view until it ends, and then puts the terminal back. The screen
@@ -84,24 +93,59 @@ spec fn bytes_sent() -> Int {
   })
 }
 
-fn print_record(finished: Record, book: Classification) {
+// Adds the record to the file `records`, or writes it to standard output if there's none.
+fn print_record(finished: Record, book: Classification, records: Path?) {
   // No byte is written twice, since each write is of just the part that hasn't been sent.
   claim before Stdout.write_unbuffered(data, _) {
-    data == "{record.text(finished, book)}\n".bytes[bytes_sent()..]
+    records is none and data == "{record.text(finished, book)}\n".bytes[bytes_sent()..]
   }
 
   claim before Stdout.write_unbuffered(_, _) { Stdout.write_unbuffered never returned :done }
   claim never uses Stdout except [Stdout.write_unbuffered]
-  claim if succeeds { Stdout.write_unbuffered returned :done }
+  claim if succeeds and records is none { Stdout.write_unbuffered returned :done }
+
+  claim before io.open_appender(path, _, _, _) {
+    records is some(wanted) and identical(path, wanted)
+  }
+
+  claim before add_record(_, data) { data == "{record.text(finished, book)}\n".bytes }
+  claim add_record.calls.size <= 1
+  claim never uses files except [io.open_appender, add_record]
+  claim if succeeds and records is not none { add_record returned _ }
+
   claim if fails {
     any io.print_error(shown) returned _ { shown == record.text(finished, book) }
   }
 
   text = record.text(finished, book)
-  write_despite_signal("{text}\n") catch e {
+  match records {
+    some(path) => add_despite_signal(path, "{text}\n")
+    none => write_despite_signal("{text}\n")
+  } catch e {
     io.print_error(text)
     fail Failure { message: "can't print the record, so it's shown above: {e}" }
   }
+}
+
+// The file is opened for each record, so that other runs can have their turns in between.
+fn add_despite_signal(path: Path, data: [u8]) {
+  var file = io.open_appender(path) catch io.Error { reason: :canceled, .. } {
+    last_try(() => io.open_appender(path))
+  }
+
+  as_cleanup(() => add_record(edit file, data))
+}
+
+// When this returns, the record is on the disk. If it fails, the Appender takes back what it wrote.
+fn add_record(edit file: io.Appender, data: [u8]) {
+  claim if succeeds {
+    file.added == old file.added + data and file.synced_size == file.size
+  }
+
+  claim never uses files except [io.Appender.add, io.Appender.sync]
+
+  file.add(data)
+  file.sync()
 }
 
 // A signal stops a write, even one that wouldn't have had to wait, so the rest gets one more try.
@@ -132,21 +176,23 @@ fn last_try<R>(attempt: fn() -> R fails io.Error) -> R {
 
 // The screen closes for a moment after each confirmation. That way each record is printed at once,
 // and isn't lost if the program is killed later.
-fn interview(edit state: App, book: Classification) -> ui.Ending {
+fn interview(edit state: App, book: Classification, records: Path?) -> ui.Ending {
   // Only a confirmed record is printed, and none is passed over.
-  claim before print_record(printed, _) {
+  claim before print_record(printed, _, _) {
     last App.take_confirmed returned some(finished) and identical(finished, printed)
   }
 
+  claim before print_record(_, _, destination) { identical(destination, records) }
   claim after App.take_confirmed returned some(_) { print_record called }
   claim after run_on_screen returned _ { App.take_confirmed called }
   claim if succeeds { print_record never failed }
   claim never uses Stdout except [print_record, run_on_screen]
+  claim never uses files except [print_record]
 
   loop {
     ending = run_on_screen(edit state, book)
     finished = state.take_confirmed() else return ending
-    print_record(finished, book)
+    print_record(finished, book, records)
     if ending is :interrupted or tasks.is_canceled() { return ending }
     remark = if finished.is_complete { "" } else { " (incomplete)" }
     state.notice = "Printed {record.code_name(finished, book)}{remark}"
@@ -155,13 +201,16 @@ fn interview(edit state: App, book: Classification) -> ui.Ending {
 
 fn run(options: Options) -> ui.Ending {
   claim never uses Stdout except [interview]
+  claim never uses files except [files.read, io.open_appender, interview]
 
   book = load(options.folder.path())
   var state = App.new(book, named_region(options, book))
+  records = options.records?.path()
+  if records is some(path) { check_records(path) }
   (ending, received) = sockets.until_signal(
     [:int, :term, :hup, :quit],
     time_to_stop,
-    () => interview(edit state, book),
+    () => interview(edit state, book, records),
   )
 
   // If a signal stopped the program, it exits by that signal once main has returned.

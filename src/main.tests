@@ -18,7 +18,7 @@ fn disk_with_sample() -> FakeDisk {
 }
 
 with Env = FakeEnv { vars: Map(), arguments: ["sample", "--region", "lakes"] },
-  Fs, Disk = disk_with_sample(),
+  Fs, Disk, FileInfo, FileControl = disk_with_sample(),
   Log = FakeLog.new(),
   Signals = FakeSignals.new(),
   Stderr = FakeStderr {},
@@ -63,7 +63,7 @@ test "a write that a signal cancels is tried again, and a record is written only
   book = sample.load()
   finished = Inquiry.new(book, "captain", none).choose(book, sample.id(book, "3152"))
   if each(false, true) { Stdout.write_unbuffered.answer_next(:canceled) }
-  print_record(finished, book)
+  print_record(finished, book, none)
   expect printed() == ["{record.text(finished, book)}\n"] and Stderr.bytes.is_empty()
 }
 
@@ -75,11 +75,11 @@ test "a write that a signal cuts short goes on where it stopped, or else the rec
   cut = each(1..whole.size)
   Stdout.write_unbuffered.answer_next(:torn(cut))
   if each(false, true) {
-    print_record(finished, book)
+    print_record(finished, book, none)
     expect Stdout.out == whole.bytes[cut..] and Stderr.bytes.is_empty()
   } else {
     Stdout.write_unbuffered.answer_next(each(:canceled, :failed(:closed), :malformed))
-    expect print_record(finished, book) fails Failure { .. }
+    expect print_record(finished, book, none) fails Failure { .. }
     expect Stdout.out.is_empty() and Stderr.bytes == whole.bytes
   }
 }
@@ -221,4 +221,77 @@ test "--region ignores accents and punctuation, and the record has the file's sp
   expect main() == 0 and printed().size == 1
   expect printed()[0].starts_with("Code:    9331 Canoe paddlers\n")
   expect printed()[0].contains("\nRegion:  Solimões\n")
+}
+
+// Returns what standard output gets when the first candidate for these words is printed in Lakes.
+fn record_of(typed: Str) -> Text {
+  book = sample.load()
+  current = Inquiry.new(book, typed, "Lakes")
+  "{record.text(current.choose(book, current.candidates[0]), book)}\n"
+}
+
+fn record_to(path: Str) {
+  Env.arguments = ["sample", "--region", "Lakes", "--records", path]
+}
+
+fn day_file() -> Text { Fs.files["day.txt"].utf8_lossy() }
+
+test "--records adds what standard output would have had, and that gets none of it" {
+  run_as_written()
+  for _ in 0..2 {
+    Stdin.after(1s, "pilot\r\rpporter\r\rp")
+    Stdin.after(2s, quit)
+    expect main() == 0
+    record_to("day.txt")
+  }
+
+  expect printed() == [record_of("pilot"), record_of("porter")] and day_file() == printed().join("")
+}
+
+test "a file that can't be added to is named before she's asked anything" {
+  run_as_written()
+  path = each("missing/day.txt", "sample", "locked.txt", "/dev/null")
+  Fs.denied = ["locked.txt"]
+  record_to(path)
+  expect main() == 1 and Log.lines.any(line => line.contains("can't add records to \"{path}\""))
+  expect Stdout.out.is_empty()
+}
+
+test "a record that can't be added is shown, and the earlier ones are as they were" {
+  run_as_written()
+  record_to("day.txt")
+  Fs.files["day.txt"] = copy record_of("pilot").bytes
+  if each(false, true) { Fs.free_bytes = 40 } else { Fs.failing_syncs = 1 }
+  Stdin.after(1s, "deckhand\r\rp")
+  expect main() == 1 and Stderr.bytes == record_of("deckhand").bytes
+  expect not Stdout.out.contains("Printed") and day_file() == record_of("pilot")
+}
+
+test "a confirmed record reaches the file, however soon a signal comes" {
+  run_as_written()
+  record_to("day.txt")
+  Stdin.after(1s, "pilot\r\r")
+  Stdin.after(2s, "p")
+  Signals.after(2s + 1ms * each(1..30), :hup)
+  _ = main()
+  expect day_file() == record_of("pilot") and Signals.exit_signal == :hup
+}
+
+test "a record that's waiting for its turn at the file is added or shown after a signal" {
+  run_as_written()
+  record_to("day.txt")
+  Stdin.after(3s, "pilot\r\rp")
+  Signals.after(5s, :term)
+  is_brief = each(false, true)
+  _ = tasks.all(
+    () => main(),
+    () => {
+      _ = tasks.sleep(2s)
+      _turn = io.open_appender("day.txt")
+      _ = tasks.sleep(if is_brief { 3200ms } else { 1m })
+    },
+  )
+
+  outcome = (day_file(), Stderr.bytes.utf8_lossy())
+  expect outcome == if is_brief { (record_of("pilot"), "") } else { ("", record_of("pilot")) }
 }

@@ -4,6 +4,7 @@ import fcntl
 import os
 import pty
 import re
+import resource
 import select
 import struct
 import subprocess
@@ -27,7 +28,12 @@ def write_classification(folder, **rows):
 
 
 class Program:
-    def __init__(self, *arguments, output):
+    def __init__(self, *arguments, output, max_file_size=None):
+        def set_up():
+            fcntl.ioctl(0, termios.TIOCSCTTY, 0)
+            if max_file_size is not None:
+                resource.setrlimit(resource.RLIMIT_FSIZE, (max_file_size, max_file_size))
+
         self.keyboard, terminal = pty.openpty()
         fcntl.ioctl(terminal, termios.TIOCSWINSZ, struct.pack("4H", 24, 80, 0, 0))
         with open(output, "ab") as records:
@@ -37,7 +43,7 @@ class Program:
                 stdout=records,
                 stderr=terminal,
                 start_new_session=True,
-                preexec_fn=lambda: fcntl.ioctl(0, termios.TIOCSCTTY, 0),
+                preexec_fn=set_up,
             )
         os.close(terminal)
 
