@@ -129,23 +129,28 @@ fn print_record(finished: Record, book: Classification, records: Path?) {
 
 // The file is opened for each record, so that other runs can have their turns in between.
 fn add_despite_signal(path: Path, data: [u8]) {
-  var file = io.open_appender(path) catch io.Error { reason: :canceled, .. } {
+  var turn = io.open_appender(path) catch io.Error { reason: :canceled, .. } {
     last_try(() => io.open_appender(path))
   }
 
-  as_cleanup(() => add_record(edit file, data))
+  as_cleanup(() => add_record(edit turn, data))
 }
 
 // When this returns, the record is on the disk. If it fails, the Appender takes back what it wrote.
-fn add_record(edit file: io.Appender, data: [u8]) {
-  claim if succeeds {
-    file.added == old file.added + data and file.synced_size == file.size
+fn add_record(edit turn: io.Appender, data: [u8]) {
+  claim every found: List<u8> {
+    if succeeds and found.size == old turn.size and io.holds(old turn.file.name, found) {
+      turn.added == old turn.added + record.cut_off_warning(found).bytes + data
+    }
   }
 
-  claim never uses files except [io.Appender.add, io.Appender.sync]
+  claim if succeeds { turn.synced_size == turn.size }
+  claim never uses files except [io.File.read_exact, io.Appender.add, io.Appender.sync]
 
-  file.add(data)
-  file.sync()
+  size = min(turn.size, record.ending_size)
+  ending = turn.file.read_exact(turn.size - size, size) else fail turn.file.error(:changed)
+  turn.add(concat([record.cut_off_warning(ending), data]))
+  turn.sync()
 }
 
 // A signal stops a write, even one that wouldn't have had to wait, so the rest gets one more try.

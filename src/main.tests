@@ -295,3 +295,35 @@ test "a record that's waiting for its turn at the file is added or shown after a
   outcome = (day_file(), Stderr.bytes.utf8_lossy())
   expect outcome == if is_brief { (record_of("pilot"), "") } else { ("", record_of("pilot")) }
 }
+
+const cut_off = "CUT OFF: the record above isn't whole.\n\n"
+
+test "a record that was cut off is marked once, and the next doesn't join it" {
+  run_as_written()
+  record_to("day.txt")
+  held = "Code:    8351 Deckhands\nStatus:  complet"
+  Fs.files["day.txt"] = copy held.bytes
+  Stdin.after(1s, quit)
+  expect main() == 0 and day_file() == held
+
+  Stdin.after(1s, "porter\r\rppilot\r\rp")
+  Stdin.after(2s, quit)
+  expect main() == 0 and day_file() == "{held}\n{cut_off}{record_of("porter")}{record_of("pilot")}"
+}
+
+test "a file is marked just if its last line isn't blank, wherever it was cut" {
+  // The cut may come inside a letter, or in the mark that an earlier cut was given.
+  whole = "\nWords:   açaí\n  1. Chose\n\nCode:    83\n{cut_off}".replace("\n", each("\n", "\r\n"))
+  held = whole.bytes[..each(0..=whole.size)]
+  Fs.files["day.txt"] = copy held
+  add_despite_signal("day.txt", "next\n\n")
+
+  lines = held.split('\n').list()
+  between = match lines {
+    [.., last] if not last.is_empty() => "\n{cut_off}"
+    [.., last, _] if last != "".bytes and last != "\r".bytes => cut_off
+    else => ""
+  }
+
+  expect Fs.files["day.txt"] == concat([held, between, "next\n\n"])
+}

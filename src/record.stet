@@ -15,6 +15,18 @@ pub fn text(finished: Record, book: Classification) -> Text {
   printable(record_lines(finished, book))
 }
 
+// How many of a file's last bytes are enough for `cut_off_warning`.
+pub const ending_size = 3
+
+// Returns what has to come between a file that ends like this and its next record. A whole record
+// is followed by a blank line, which an editor may have changed to CR LF.
+pub fn cut_off_warning(ending: [u8]) -> Text {
+  if ending.is_empty() { return "" }
+  warning = "CUT OFF: the record above isn't whole.\n\n"
+  ended = ending.strip_suffix("\r\n") else ending.strip_suffix("\n") else return "\n{warning}"
+  if ended.is_empty() or ended.ends_with("\n") { "" } else { warning }
+}
+
 // Whether `printed` is just these lines, with their control characters replaced.
 spec fn prints(printed: Str, wanted: [Text]) -> Bool {
   parts = printed.parts('\n')
