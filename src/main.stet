@@ -224,7 +224,7 @@ fn run(options: Options) -> ui.Ending {
   :interrupted
 }
 
-fn main() -> u8 {
+pub fn main() -> u8 {
   options = cli.read<Options>("occufind") catch e { return cli.report(e) }
   ending = run(options) catch failure { return io.report(1, "occufind: {failure.message}") }
   match ending {

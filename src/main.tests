@@ -7,7 +7,7 @@ import system { FakeDisk, FakeEnv, FakeLog, FakeStdin, FakeStdout }
 import tasks
 import unix { FakeStderr, FakeTerminal }
 import ./inquiry { Inquiry }
-import ./sample
+import ./sample { record_of }
 
 const quit = "\x11"
 
@@ -221,13 +221,6 @@ test "--region ignores accents and punctuation, and the record has the file's sp
   expect main() == 0 and printed().size == 1
   expect printed()[0].starts_with("Code:    9331 Canoe paddlers\n")
   expect printed()[0].contains("\nRegion:  Solimões\n")
-}
-
-// Returns what standard output gets when the first candidate for these words is printed in Lakes.
-fn record_of(typed: Str) -> Text {
-  book = sample.load()
-  current = Inquiry.new(book, typed, "Lakes")
-  "{record.text(current.choose(book, current.candidates[0]), book)}\n"
 }
 
 fn record_to(path: Str) {

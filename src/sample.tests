@@ -1,5 +1,7 @@
 // The sample classification, for other tests to use.
 import ./classification { Classification }
+import ./inquiry { Inquiry }
+import ./record
 import ./tree { Id }
 
 pub const files = embed "../sample/"
@@ -14,3 +16,10 @@ pub fn load() -> Classification {
 }
 
 pub fn id(book: Classification, code: Str) -> Id { book.tree.find(code) else panic("no {code}") }
+
+// Returns what standard output gets when the first candidate for these words is printed in Lakes.
+pub fn record_of(typed: Str) -> Text {
+  book = load()
+  current = Inquiry.new(book, typed, "Lakes")
+  "{record.text(current.choose(book, current.candidates[0]), book)}\n"
+}
