@@ -4,10 +4,9 @@ Turns a person's own words for their work into a census code, offline, on a full
 ## Running it
 Build it with `stet release`, and give it a folder that holds a classification. The one in sample/ is made up, and isn't for real coding.
 
-    out/main sample
-    out/main sample --region "Upper River" >> coded.txt
+    out/main sample --region "Upper River" --records day.txt
 
-Each record goes to standard output as soon as it's confirmed. The first command leaves them on the terminal, and the second adds them to a file. With the second, type `mariscador for the family`, and press Enter, Enter and `p`:
+That's the way to work in the field, since each record is added to day.txt as soon as it's confirmed. Type `mariscador for the family`, and press Enter, Enter and `p`:
 
     Code:    6340 Subsistence fishers and gatherers
     Status:  complete
@@ -30,6 +29,15 @@ Each record goes to standard output as soon as it's confirmed. The first command
 | `e`, `n` | Edit the words, or drop them and go on to the next person |
 | Ctrl-R, Ctrl-Q | Change the region, or quit. These work while typing too |
 
+## Where records go
+With `--records FILE`, "Printed" shows only once the record is on the disk, so it survives a flat battery. FILE is created if it's missing, and what it already holds is never changed. If it can't be opened, the program says so before the first screen. If a record can't be added, as on a full disk, it's shown on standard error for you to copy down. Both exit with 1.
+
+A power cut before "Printed" may leave part of that record. If FILE doesn't end with a blank line, the next record comes after this line and a blank one:
+
+    CUT OFF: the record above isn't whole.
+
+Without `--records`, they go to standard output, which promises less. "Printed" then only means that the system has taken the record, so with `>> coded.txt` a power cut can still lose it. A record that can't be finished is shown whole on standard error, but its beginning stays in the output, unmarked, and the next run's first record joins it.
+
 ## A classification
 It's six CSV files in UTF-8, each with a header. All but codes.csv may have no other rows. A mistake stops the program, which names the file and the line.
 
@@ -46,18 +54,18 @@ Each row is one line, which may end in LF or CR LF. A cell in quotes may have co
 
 Case, accents and punctuation don't count in the words that are matched, and neither does the order of a phrase's or a note's words. In those two, `fish*` stands for any word that begins with "fish". Any other `*` in a phrase, a note's words, a synonym or a filler is a mistake.
 
-Regions' names that differ only in case or spacing are one region, which is shown and printed as the file first spells it. A name that has the same words as an earlier row's, but other accents or punctuation, is a mistake at the later row. `--region` ignores all four.
+Regions' names that differ only in case or spacing are one region, which is shown and printed as the file first spells it. A name that has the same words as an earlier row's, but other accents or punctuation, is a mistake at the later row. `--region` ignores case, spacing, accents and punctuation, and only needs the same words.
 
 ## What's proved
 These follow the rules in NOTES.md. They hold for any classification once it's loaded, and for the calls that return. What was *heard* is the typed words, and the meanings of the region's own local names among them.
 
 1. **Notes.** A search applies every note whose words were all heard, and no other, and offers its destination among the matches. In each list that searching, browsing or going back makes, the destination is above the excluding category and every code in it. The exception is notes that lead in a circle, where it's only proved to be in the list. A word matches the same word, or a stem that it begins with. Splitting text into words, without case or accents, and picking out a phrase's stems and fillers, are only tested.
-2. **Regions.** A search gives the same answer whatever synonyms the other regions have, and applies each local name of its own region whose words were typed together and in order. The matches have the code of every phrase that was heard whole. Any other is a note's destination, or the code of a phrase that was partly heard. New words are searched in the chosen region, and choosing another region searches the words there. Which partial matches are kept, and the order of the matches, are only tested.
+2. **Regions.** A search gives the same answer whatever synonyms the other regions have, and applies each local name of its own region whose words were typed together and in order. The matches have the code of every phrase that was heard whole. Any other is a note's destination, or the code of a phrase that was partly heard. New words are searched in the chosen region, and choosing another region searches the words there. No two synonyms are loaded under different spellings of the same region's words. Which spellings are refused, what `--region` finds, which partial matches are kept, and the order of the matches, are only tested.
 3. **The fallback** is the nearest category that holds the marked candidates, or all of them if fewer than two are marked. There's one unless the list has just one candidate. Only a candidate in the current list can be marked.
 4. **Incomplete codes.** A fallback is never complete, and a chosen code is complete exactly when no code has it as a parent. The record's text says which it is.
 5. **The route** begins with a search for the first words. Each later search, opened group and return to the matches adds one step, and nothing changes the first words or an earlier step. The record's text has its code, the first words and a numbered line for each step, in order, with control characters replaced. A search's line has its words. The region, the rest of the route's wording and the line about the decision are only tested.
-6. **Printing.** Confirming takes the record that was proposed, and that has the route so far. When the screen closes without an error, a confirmed record's text is written to standard output, or else it's sent to standard error and the run fails. Apart from the screen, nothing else in the interview writes to standard output. The screen and the write share one handler for signals. The proof doesn't follow a record through the screen, so it's only tested that `p` alone confirms one, and that it outlasts each signal, a stalled reader or a failing terminal.
-7. **Mistakes.** A file is decoded exactly when it's UTF-8, and otherwise the mistake has its name and its first line that isn't. Finding other mistakes, reporting them, and that what's loaded is what the files say, are only tested.
+6. **Printing.** Confirming takes the record that was proposed, and that has the route so far. When the screen closes without an error, a confirmed record's text is written, or else it's sent whole to standard error and the run fails. On standard output, no byte of it is written twice. With `--records`, none goes there: it's added to the file once, after any CUT OFF line, and synced. Nothing else in the interview writes to a file or, apart from the screen, to standard output. The screen and the write share one handler for signals. The proof doesn't follow a record through the screen, so it's only tested that `p` alone confirms one, and that it outlasts each signal, a stalled reader or a failing terminal. When "Printed" shows, which files get a CUT OFF line, and what a file holds after a kill, a power cut, a failing disk or two runs at once are only tested too, mostly on a simulated machine.
+7. **Mistakes.** A file is decoded exactly when it's UTF-8, and otherwise the mistake has its name and its first line that isn't. Finding other mistakes, reporting them, that each row is one line, and that what's loaded is what the files say, are only tested.
 
 The screen, what each key does and comparing features are only tested too. Generated inputs compare the tree, word matching, ranking, the notes' order and the keys with plain models. That the notes can always be put in order is checked at run time, and so is that a code's position is in the tree.
 
@@ -68,6 +76,6 @@ The screen, what each key does and comparing features are only tested too. Gener
 | sheet, words, classification | Reading CSV, comparing words, and loading the folder |
 | search, inquiry, record | One search, one person's route to a code, and what's printed |
 | app, view, browser_view, comparison_view | The interface's state, its screens and its keys |
-| main | The command line, the terminal and standard output |
+| main | The command line, the terminal, standard output and the file of records |
 
-The scripts in test/ type into the built program. One stops it while its output is stalled. Another uses 11,110 codes and 100,000 phrases, which load in about a quarter of a second.
+The scripts in test/ type into the built program. Two stop it while its output is stalled, and one kills it and fills its file of records. Another uses 11,110 codes and 100,000 phrases, which load in about a quarter of a second.
