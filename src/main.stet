@@ -205,6 +205,7 @@ fn interview(edit state: App, book: Classification, records: Path?) -> ui.Ending
 }
 
 fn run(options: Options) -> ui.Ending {
+  claim before interview(_, _, destination) { identical(destination, options.records?.path()) }
   claim never uses Stdout except [interview]
   claim never uses files except [files.read, io.open_appender, interview]
 
