@@ -36,6 +36,8 @@ A power cut before "Printed" may leave part of that record. If FILE doesn't end 
 
     CUT OFF: the record above isn't whole.
 
+After a disk has reported an error, go on with a new FILE. If the failed record couldn't be taken out again, a later power cut could damage the records that follow it.
+
 Without `--records`, they go to standard output, which promises less. "Printed" then only means that the system has taken the record, so with `>> coded.txt` a power cut can still lose it. A record that can't be finished is shown whole on standard error, but its beginning stays in the output, unmarked, and the next run's first record joins it.
 
 ## A classification
