@@ -42,6 +42,7 @@ test "a record outlives a kill or a power cut as soon as \"Printed\" shows" with
 
 test "whatever fails in two runs at once, each record that showed \"Printed\" is there once"
     with scenarios {
+  set_time_limit(120s)
   scenarios.run(main.main, autostart: false, () => {
     install_sample()
     held = each("", record_of("deckhand"), "Code:    8351 Deck")
