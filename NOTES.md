@@ -1,7 +1,7 @@
 # Notes
 
 ## Open questions
-None.
+- Does "shorter ones are never suggested" cover two words that join into a known word of under four letters? It's read as a rule about slips within one word, so `ne t` suggests "net".
 
 ## Rules that must always hold
 1. When a note matches what I typed, its destination is offered, above the category that excludes it and above every code in that category.
@@ -15,6 +15,9 @@ None.
 9. All of a region's synonyms apply in it, or the classification is refused.
 10. No byte of a record is written twice. A record that can't be finished is shown whole on standard error.
 11. With `--records`, a record that showed "Printed" is in the file, whole and once, whatever happens next, and what the file already held never changes.
+12. A suggestion changes nothing until I take it, and then I'm offered exactly what typing those words would have offered.
+13. Another region's local names never change which words are unused, or what's suggested.
+14. My record keeps my first words, and shows every correction that I took.
 
 ## Other rules
 - A code is a candidate if all the words of one of its phrases were heard. Part of a phrase counts only if no phrase has more of the words, and no whole one has as many.
@@ -29,8 +32,17 @@ None.
 - A local name's words have to be typed together and in order. Its meaning is added to the typed words and doesn't replace them, and isn't looked up as a local name again.
 - The regions are those that synonyms.csv names. She's asked for one at the start, unless `--region` gives it. It stays for the next person, and changing it searches the words again.
 - Names with different words are different regions, so "UpperRiver" isn't "Upper River". Spaces around punctuation are only spacing, so "Upper - River" is "Upper-River".
+- A word that's part of a local name that applies is used, wherever else it was typed too.
+- Her own words show in lower case, with the accents that she first gave them, among the unused words, in a suggestion and in a correction's step. So does the rest of a word after a mended stem.
+- A word that the classification spells in several ways is suggested as it's first spelled: in the index, the titles, the notes, and then her region's local names.
+- A digit counts as a letter. The second of two slips may fall on the letters of the first.
+- Two words are neighbors whatever punctuation is between them, and joining them drops it. Pairs that overlap are joined from the left.
+- A suggestion that would make several new notes apply shows the destination of the first in notes.csv. Alphabetical order ignores accents, and suggestions that tie keep the order typed.
+- Changing to another region closes the list of suggestions.
+- The warning about a suggestion shows for a fallback too, and even if she chose its destination.
 - The comparison shows only the features that differ among the columns on the screen. A value that isn't recorded shows as "?", and counts as a difference.
-- Below the list, a long note is cut short, to three rows on a terminal of 24. The record has all of it, and Enter shows that without printing it.
+- Below the list, a long note is cut short, to three rows on a terminal of 24, or two if a second note and unused words show too. The record has all of it, and Enter shows that without printing it.
+- A long line of unused words is cut short, to two rows on a terminal of 24.
 - Marks are dropped when the list changes.
 - The interviewer decides that candidates can't be told apart. The finder shows the fallback, and never takes it for her.
 - Candidates in different top groups share no parent, so their fallback has no code, and is marked incomplete.
