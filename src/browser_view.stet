@@ -21,6 +21,7 @@ pub fn show(edit browser: Browser, book: Classification) {
 
 fn show_with(edit browser: Browser, book: Classification, note_rows: Size) {
   heard_words(browser.inquiry)
+  unused_words(browser.inquiry.search.value, max_rows: max(note_rows - 1, 1))
   candidate_list(edit browser, book)
   if browser.selected_code() is some(code) {
     selection_details(browser.inquiry.search.value, book, code, note_rows)
@@ -53,6 +54,13 @@ fn heard_words(current: Inquiry) {
   if not meanings.is_empty() {
     labeled(" Local: ", Run { text: meanings.join("; "), style: Style { color: :cyan } })
   }
+}
+
+fn unused_words(found: Search, max_rows: Size) {
+  if found.unused.is_empty() { return }
+  ui.column(height: :at_most(max_rows), padding: (1, 0), () => {
+    ui.text("Not used: {found.unused.map(word => word.spelling).join(", ")}", style: warning)
+  })
 }
 
 fn labeled(label: Str, content: Run) {

@@ -13,6 +13,7 @@ pub data Classification {
   synonyms: Synonyms,
   notes: List<Note>,
   features: Features,
+  fillers: Set<Text>,
 }
 
 // `read_file` returns the bytes of the file that has a name.
@@ -25,6 +26,7 @@ pub fn load<E>(read_file: fn(Str) -> List<u8> fails E) -> Classification {
     synonyms: synonyms.parse(read_text("synonyms.csv", read_file)),
     notes: notes.parse(read_text("notes.csv", read_file), codes, fillers),
     features: features.parse(read_text("features.csv", read_file), codes),
+    fillers,
   }
 }
 

@@ -1,11 +1,12 @@
 // The index of phrases, and the codes that some words find in it.
 import ./sheet
 import ./tree { Id, Tree }
+import ./vocabulary { Vocabulary }
 import ./words { Phrase }
 
 type Entry { phrase: Phrase, code: Id }
 
-pub type Index { entries: List<Entry> }
+pub type Index { entries: List<Entry>, pub readonly vocabulary: Vocabulary }
 
 // A code that was found by `phrase`, with how many of that phrase's words were and weren't heard.
 pub data Match { code: Id, phrase: Text, heard: Size, missing: Size }
@@ -21,7 +22,9 @@ pub fn parse(text: Str, codes: Tree, fillers: Set<Text>) -> Index {
     }
   }
 
-  Index { entries }
+  var known = Vocabulary.new()
+  for entry in entries { known.add(entry.phrase) }
+  Index { entries, vocabulary: known }
 }
 
 // Whether `matches` has the code of each phrase that was heard whole.

@@ -4,7 +4,8 @@ import ./index { Match }
 import ./notes { Note }
 import ./synonyms { Region, Synonym }
 import ./tree { Id }
-import ./words
+import ./vocabulary { Vocabulary }
+import ./words { Word }
 
 // `notes` are the ones that match the words.
 pub data Search {
@@ -13,6 +14,7 @@ pub data Search {
   synonyms: List<Synonym>,
   matches: List<Match>,
   notes: List<Note>,
+  unused: List<Word>,
 }
 
 // Whether the notes are exactly those that match what was heard, and the index's codes come from
@@ -49,13 +51,36 @@ pub fn run(book: Classification, typed: Str, region: Region?) -> Search {
   typed_words = words.split(typed)
   applied = book.synonyms.applied_to(typed_words, region)
   heard = synonyms.with_meanings(typed_words, applied)
+  matched = book.notes.filter(note => note.matches(heard))
   Search {
     typed,
     region,
     synonyms: applied,
     matches: book.index.find(heard),
-    notes: book.notes.filter(note => note.matches(heard)),
+    notes: matched,
+    unused: unused_words(typed, book.fillers, book.index.vocabulary, applied, matched),
   }
+}
+
+// Returns the words that played no part in a search, once each and in the order typed.
+fn unused_words(
+  typed: Str,
+  fillers: Set<Text>,
+  indexed: Vocabulary,
+  applied: [Synonym],
+  matched: [Note],
+) -> List<Word> {
+  var seen = Set<Text>(), unused = List<Word>()
+  for word in words.locate(typed) {
+    if not seen.add(word.letters) or fillers.has(word.letters) { continue }
+    alone = [word.letters]
+    is_used = indexed.matches(word.letters)
+      or applied.any(synonym => synonym.local.words.has(word.letters))
+      or matched.any(note => note.words.count_heard(alone) > 0)
+    if not is_used { unused.push(word) }
+  }
+
+  unused
 }
 
 // A search gives the very same answer, whatever synonyms the other regions have.

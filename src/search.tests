@@ -20,3 +20,24 @@ test "each of the sample's local names finds a code in its region, and nothing o
     expect run(book, synonym.local.text, none).codes() == []
   }
 }
+
+fn unused_in(typed: Str, region: Str) -> Text {
+  run(sample.load(), typed, Text(region)).unused.map(word => word.spelling).join(", ")
+}
+
+test unused_in {
+  "Fishing, for the famly", "Upper River"    => "famly"
+  "Fishing, for the family", "Upper River"   => ""
+  "hunts for the family", "Upper River"      => "family"
+  "mariscadora for the famly", "Upper River" => "mariscadora, famly"
+  "mariscador for the family", "Upper River" => ""
+  "mariscador for the family", "Lakes"       => "mariscador, family"
+  "fisherman", "Upper River"                 => ""
+  "deckhands, crews", "Upper River"          => "crews"
+  "fishy cages", "Upper River"               => ""
+  "moso de conves", "Upper River"            => "moso, de, conves"
+  "moco de conves", "Upper River"            => ""
+  "portr, portr", "Upper River"              => "portr"
+  "CONVÉS zebra conves", "Upper River"       => "convés, zebra"
+  "roceiras mekanik nat", "Upper River"      => "roceiras, mekanik, nat"
+}

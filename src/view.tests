@@ -487,3 +487,16 @@ test "with notes of any length, she sees the candidates, the features and how ea
   expect screen.contains("622 → 6340: Fishing") and screen.contains("6340 → 6222: Fishing")
   expect screen.contains("The notes disagree") and cells(screen, "Task") != []
 }
+
+// The rest of this file is about words that were written by ear.
+fn Visit.in_region(region: Str = "Upper River") -> Visit {
+  Visit { ..Visit.new(), state: App { region: Text(region) } }
+}
+
+test "a line lists the unused words, if there are any, even with no candidates" {
+  expect screen_after("Fishing, for the famly\r{each("", "t")}").contains("Not used: famly")
+  expect not screen_after("fisherman\r").contains("Not used")
+  var visit = Visit.in_region()
+  screen = visit.press("mariscadora for the famly\r").text()
+  expect screen.contains("Not used: mariscadora, famly") and screen.contains("0 candidates")
+}

@@ -3,10 +3,14 @@ import text_search
 import unicode
 
 // One word of a phrase. A stem, written as "fish*", stands for any word that begins with it.
-type Term { letters: Text, is_stem: Bool }
+pub data Term { letters: Text, is_stem: Bool }
 
 // Some words to look for, in any order. `text` is how the classification wrote them.
-pub type Phrase { pub readonly text: Text, terms: List<Term> } where terms.size > 0
+pub type Phrase { pub readonly text: Text, pub readonly terms: List<Term> } where terms.size > 0
+
+// A word, and the bytes of a text that it stands in. `letters` is how it's compared, and `spelling`
+// is how it's shown, in lower case with its accents.
+pub data Word { letters: Text, spelling: Text, start: Size, end: Size }
 
 fn is_in_word(char: Char) -> Bool {
   unicode.is_letter(char)
@@ -20,6 +24,43 @@ pub fn split(text: Str) -> List<Text> {
     .split_where(folded, char => not is_in_word(char))
     .filter(word => not word.is_empty())
     .map(word => Text(word))
+}
+
+// Returns the same words as `split`, more slowly, with their places in the text.
+pub fn locate(text: Str) -> List<Word> {
+  var spans = List<text_search.Span>(), is_open = false
+  for (at, char) in unicode.char_indices(text) {
+    // Folding drops some characters, such as a soft hyphen. They neither begin a word nor end one.
+    folded = text_search.fold("{char}").char_list().first()
+    if folded is some(first) {
+      if is_in_word(first) and not is_open { spans.push(text_search.Span { start: at, end: at }) }
+      is_open = is_in_word(first)
+    }
+
+    if is_open and is_in_word(char) { spans[spans.size - 1].end = at + char.utf8_size() }
+  }
+
+  spans.map(span => word_at(text, span.start, span.end))
+}
+
+fn word_at(text: Str, start: Size, end: Size) -> Word {
+  letters = text_search.fold(text[start..end])
+  lower = unicode.lower(text[start..end])
+
+  // Folding leaves a few rare capitals alone, so their lower case would be another word.
+  Word {
+    letters,
+    spelling: if text_search.fold(lower) == letters { lower } else { letters },
+    start,
+    end,
+  }
+}
+
+// Returns each stem that would match the word, including the whole of it.
+pub fn beginnings(word: Str) -> List<Str> {
+  var found = List<Str>()
+  for (at, char) in unicode.char_indices(word) { found.push(word[..at + char.utf8_size()]) }
+  found
 }
 
 // Whether each * comes straight after a word, and ends it.

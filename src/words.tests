@@ -90,3 +90,21 @@ test "a phrase counts its words as a plain model does" (listed: List<Listed>, ty
     expect counts(text, typed_text(typed)) == (heard.size, missing.size)
   }
 }
+
+test "a word is shown in lower case with its accents" {
+  expect locate("Colhe AÇAÍ, Ɫa").map(word => word.spelling) == ["colhe", "açaí", "Ɫa"]
+}
+
+// Folding drops some of these, joins or lengthens others, and turns one letter into punctuation.
+const awkward = "aÉ4 -ßİΣⱢиমা\u{301}\u{306}\u{ad}\u{200e}\u{640}\u{2bc}"
+
+test "locate finds the words that split does, each in its place" (picks: List<u8>, other: Text) {
+  chars = awkward.char_list()
+  text = picks.map(pick => "{chars[pick % chars.size]}").join("") + other
+  found = locate(text)
+  expect found.map(word => word.letters) == split(text)
+  for word in found {
+    expect split(text[word.start..word.end]) == [word.letters]
+    expect split(word.spelling) == [word.letters]
+  }
+}
