@@ -2,9 +2,9 @@
 import ./classification { Classification }
 import ./index { Match }
 import ./notes { Note }
+import ./suggestions { Sources, Suggestion }
 import ./synonyms { Region, Synonym }
 import ./tree { Id }
-import ./vocabulary { Vocabulary }
 import ./words { Word }
 
 // `notes` are the ones that match the words.
@@ -15,6 +15,7 @@ pub data Search {
   matches: List<Match>,
   notes: List<Note>,
   unused: List<Word>,
+  suggestions: List<Suggestion>,
 }
 
 // Whether the notes are exactly those that match what was heard, and the index's codes come from
@@ -52,29 +53,33 @@ pub fn run(book: Classification, typed: Str, region: Region?) -> Search {
   applied = book.synonyms.applied_to(typed_words, region)
   heard = synonyms.with_meanings(typed_words, applied)
   matched = book.notes.filter(note => note.matches(heard))
+  local_names = book.synonyms.all.filter(synonym => synonym.region == region)
+  sources = Sources {
+    indexed: book.index.vocabulary,
+    notes: book.notes,
+    local_names,
+    fillers: book.fillers,
+  }
+
+  unused = unused_words(typed, sources, applied, matched)
   Search {
     typed,
     region,
     synonyms: applied,
     matches: book.index.find(heard),
     notes: matched,
-    unused: unused_words(typed, book.fillers, book.index.vocabulary, applied, matched),
+    unused,
+    suggestions: suggestions.find(typed, unused, sources),
   }
 }
 
 // Returns the words that played no part in a search, once each and in the order typed.
-fn unused_words(
-  typed: Str,
-  fillers: Set<Text>,
-  indexed: Vocabulary,
-  applied: [Synonym],
-  matched: [Note],
-) -> List<Word> {
+fn unused_words(typed: Str, sources: Sources, applied: [Synonym], matched: [Note]) -> List<Word> {
   var seen = Set<Text>(), unused = List<Word>()
   for word in words.locate(typed) {
-    if not seen.add(word.letters) or fillers.has(word.letters) { continue }
+    if not seen.add(word.letters) or sources.fillers.has(word.letters) { continue }
     alone = [word.letters]
-    is_used = indexed.matches(word.letters)
+    is_used = sources.indexed.matches(word.letters)
       or applied.any(synonym => synonym.local.words.has(word.letters))
       or matched.any(note => note.words.count_heard(alone) > 0)
     if not is_used { unused.push(word) }

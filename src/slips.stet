@@ -29,6 +29,16 @@ pub fn Letters.slips_to(self, other: Letters, most: Slips) -> Slips? {
   none
 }
 
+// Returns how many letters the longest beginning has that's within one slip of the stem.
+pub fn Letters.longest_beginning_near(self, stem: Letters) -> Size? {
+  if (stem.mask & ~@mask).count_ones() > 1 { return none }
+  for count in [stem.count() + 1, stem.count(), stem.count() - 1] {
+    if 0 <= count <= @count() and is_within(@chars[..count], stem.chars, 1) { return count }
+  }
+
+  none
+}
+
 // The letters that one or two slips take from each word, where the words first differ.
 data Mend { from: Size, to: Size, slips: Slips, is_swap: Bool = false }
 

@@ -56,6 +56,24 @@ fn word_at(text: Str, start: Size, end: Size) -> Word {
   }
 }
 
+// Returns the rest of the word after its first `count` letters.
+pub fn Word.spelling_after(self, count: Size) -> Text {
+  var left = count
+  for (at, char) in unicode.char_indices(@spelling) {
+    letters = text_search.fold("{char}").char_list()
+    if letters.size <= left {
+      left -= letters.size
+    } else if left == 0 {
+      return @spelling[at..]
+    } else {
+      // The cut is inside a character such as æ, which counts as two letters.
+      return letters[left..].map(letter => "{letter}").join("") + @spelling[at + char.utf8_size()..]
+    }
+  }
+
+  ""
+}
+
 // Returns each stem that would match the word, including the whole of it.
 pub fn beginnings(word: Str) -> List<Str> {
   var found = List<Str>()

@@ -108,3 +108,9 @@ test "locate finds the words that split does, each in its place" (picks: List<u8
     expect split(word.spelling) == [word.letters]
   }
 }
+
+test "a word can be cut after any of its letters" {
+  word = locate("Ac\u{327}æí")[0]
+  expect List.filled_by(6, count => word.spelling_after(count))
+    == ["ac\u{327}æí", "c\u{327}æí", "æí", "eí", "í", ""]
+}
