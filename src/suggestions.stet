@@ -3,11 +3,13 @@ import text_search
 import ./notes { Note }
 import ./slips { Slips }
 import ./synonyms { Synonym }
+import ./tree { Id }
 import ./vocabulary { Near, Vocabulary }
 import ./words { Phrase, Word }
 
 // `typed` is a word, or two with a space between them. Both texts are in lower case.
-pub data Suggestion { typed: Text, meant: Text, slips: Slips }
+// `destination` is that of the first new note which taking it would make apply.
+pub data Suggestion { typed: Text, meant: Text, slips: Slips, destination: Id? }
 
 // All that suggestions are drawn from. `local_names` are those of her own region alone.
 pub data Sources {
@@ -26,22 +28,53 @@ pub fn find(text: Str, unused: [Word], sources: Sources) -> List<Suggestion> {
   var found = List<Suggestion>(), seen = Set<Text>()
   for at, word in typed {
     if is_unused.has(word.letters) and seen.add(word.letters) {
-      found.append(suggest(word.spelling, known.near(word)))
+      found.append(suggest(text, word.spelling, known.near(word), sources))
     }
 
     next = typed.get(at + 1) else break
     if (is_unused.has(word.letters) or is_unused.has(next.letters))
         and seen.add("{word.letters} {next.letters}") {
-      found.append(suggest("{word.spelling} {next.spelling}", known.joined(word, next)))
+      found.append(
+        suggest(text, "{word.spelling} {next.spelling}", known.joined(word, next), sources)
+      )
     }
   }
 
-  found.sort_by(each => (each.slips, text_search.fold(each.meant)))
+  found.sort_by(each => (each.destination is none, each.slips, text_search.fold(each.meant)))
   found
 }
 
-fn suggest(typed: Str, meanings: [Near]) -> List<Suggestion> {
-  meanings.map(near => Suggestion { typed, meant: near.spelling, slips: near.slips })
+fn suggest(text: Str, typed: Str, choices: [Near], sources: Sources) -> List<Suggestion> {
+  if choices.is_empty() { return [] }
+
+  // A word may have hundreds of choices, so each is tried only on what any of them could call on.
+  in_reach = Set.of(words.split(text) + choices.map(near => text_search.fold(near.spelling)))
+  local_names = sources.local_names.filter(name => name.local.words.all(word => in_reach.has(word)))
+  heard = heard_in(text, local_names)
+  new_notes = notes_in_reach(sources.notes, synonyms.with_meanings(in_reach.keys(), local_names))
+    .filter(note => not note.matches(heard))
+
+  pieces = words.around(text, typed)
+  choices.map(near => {
+    corrected = heard_in(pieces.join(near.spelling), local_names)
+    destination = new_notes.first_where(note => note.matches(corrected))?.destination
+    Suggestion { typed, meant: near.spelling, slips: near.slips, destination }
+  })
+}
+
+fn heard_in(text: Str, local_names: [Synonym]) -> List<Text> {
+  typed = words.split(text)
+  synonyms.with_meanings(typed, local_names.filter(name => name.is_said_in(typed)))
+}
+
+// Returns at least the notes that these words match, quickly even if there are many of both.
+fn notes_in_reach(all: [Note], heard: [Text]) -> List<Note> {
+  var beginnings = Set<Text>()
+  for word in heard {
+    for beginning in words.beginnings(word) { beginnings.add(beginning) }
+  }
+
+  all.filter(note => note.words.terms.all(term => beginnings.has(term.letters)))
 }
 
 // The index's words are gathered once, as it's loaded. The others depend on the region.

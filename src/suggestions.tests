@@ -4,7 +4,10 @@ import ./search
 
 fn listed_by(book: Classification, typed: Str, region: Str = "Upper River") -> Text {
   search.run(book, typed, Text(region)).suggestions
-    .map(each => "{each.typed} → {each.meant}")
+    .map(each => {
+      code = if each.destination is some(id) { " ({book.tree.code(id)})" } else { "" }
+      "{each.typed} → {each.meant}{code}"
+    })
     .join(", ")
 }
 
@@ -56,4 +59,27 @@ test "a mended stem has the classification's accents, and the rest of the word h
 test "a word's length is in letters, whatever their size in bytes" {
   book = sample_with("index.csv", "рыбак,6222\nсом,6222\n")
   expect listed_by(book, "рибак рибок сам") == "рибак → рыбак"
+}
+
+test "those that would make a new note apply come first, with its destination" {
+  expect listed("Fishing, for the famly") == "famly → family (6340)"
+  expect listed("mariscador for the famly") == "famly → family (6340)"
+  expect listed("mariscadora for the family") == "mariscadora → mariscador (6340)"
+  expect listed("fishing for the fam ily") == "fam ily → family (6340), fam → farm"
+  expect listed("captian padler")
+    == "padler → paddler (9331), padler → paddlers (9331), captian → captain, captian → captains"
+  expect listed_by(sample.load(), "pilota", "Lakes")
+    == "pilota → piloto (9331), pilota → pilot, pilota → pilots"
+}
+
+test "a note that applies already isn't new, and of several new ones the first is shown" {
+  expect listed("fishing for the family, famly") == "famly → family"
+  expect listed("catraieiro padler") == "padler → paddler, padler → paddlers"
+  expect listed("growing and fishing for the famly") == "famly → family (6340)"
+}
+
+test "a suggestion can bring in a note by completing a local name" {
+  book = sample_with("notes.csv", "835,deckhand ashore,9333,Why.\n")
+  expect listed_by(book, "moso de conves ashore") == "moso → moço (9333)"
+  expect listed_by(book, "de conves moso ashore") == "moso → moço"
 }

@@ -74,6 +74,24 @@ pub fn Word.spelling_after(self, count: Size) -> Text {
   ""
 }
 
+// Returns the pieces of the text before, between and after the places where the words of `wanted`
+// stand whole and together.
+pub fn around(text: Str, wanted: Str) -> List<Str> {
+  (found, sought) = (locate(text), split(wanted))
+  var pieces = List<Str>(), start = 0
+  for at, word in found {
+    run = found[at..].first_items(sought.size)
+    last = run.last() else break
+    if word.start >= start and run.map(each => each.letters) == sought {
+      pieces.push(text[start..word.start])
+      start = last.end
+    }
+  }
+
+  pieces.push(text[start..])
+  pieces
+}
+
 // Returns each stem that would match the word, including the whole of it.
 pub fn beginnings(word: Str) -> List<Str> {
   var found = List<Str>()

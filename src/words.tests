@@ -114,3 +114,12 @@ test "a word can be cut after any of its letters" {
   expect List.filled_by(6, count => word.spelling_after(count))
     == ["ac\u{327}æí", "c\u{327}æí", "æí", "eí", "í", ""]
 }
+
+fn replaced(text: Str, wanted: Str) -> Text { around(text, wanted).join("#") }
+
+test replaced {
+  " Portr,portrs  PÓRTR!", "portr"                  => " #,portrs  #!"
+  "Deck-Hand, deck, hand deck or hand", "deck hand" => "#, # deck or hand"
+  "Straße fam\u{ad}ly\u{301}\u{200e}.", "famly"     => "Straße #\u{200e}."
+  "co co co", "co co"                               => "# co"
+}
