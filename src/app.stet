@@ -12,6 +12,8 @@ pub type Browser {
   pub readonly marked: Set<Id> = Set(),
   // The record that she's being asked to confirm.
   pub readonly proposed: Record? = none,
+  // The selected row of the list of suggestions, while that's shown.
+  pub suggestion_row: Size? = none,
 }
   // No mark or record is left over from an earlier list.
   claim every code in @marked { @inquiry.candidates.has(code) }
@@ -198,6 +200,17 @@ pub fn Browser.give_up(edit self, book: Classification) {
 
 pub fn Browser.back_out(edit self) { @proposed = none }
 
+pub fn Browser.show_suggestions(edit self) {
+  if not @inquiry.search.suggestions.is_empty() { @suggestion_row = 0 }
+}
+
+pub fn Browser.take_suggestion(edit self, book: Classification, row: Size) {
+  require row < @inquiry.search.suggestions.size
+
+  @leave_list()
+  @inquiry.correct(book, @inquiry.search.suggestions[row])
+}
+
 pub fn Browser.go_narrower(edit self, book: Classification) {
   if @selected_code() is some(code) and book.tree.is_group(code) { @open(book, code) }
 }
@@ -241,4 +254,5 @@ fn Browser.leave_list(edit self) {
   @selected = 0
   @marked = Set()
   @proposed = none
+  @suggestion_row = none
 }

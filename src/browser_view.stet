@@ -8,6 +8,7 @@ import ./inquiry { Inquiry, Record }
 import ./notes { Note }
 import ./record
 import ./search { Search }
+import ./suggestion_view
 import ./tree { Id }
 
 const dim = Style { dim: true }
@@ -21,7 +22,7 @@ pub fn show(edit browser: Browser, book: Classification) {
 
 fn show_with(edit browser: Browser, book: Classification, note_rows: Size) {
   heard_words(browser.inquiry)
-  unused_words(browser.inquiry.search.value, max_rows: max(note_rows - 1, 1))
+  suggestion_view.summary(browser.inquiry.search.value, book, unused_rows: max(note_rows - 1, 1))
   candidate_list(edit browser, book)
   if browser.selected_code() is some(code) {
     selection_details(browser.inquiry.search.value, book, code, note_rows)
@@ -41,6 +42,7 @@ fn show_with(edit browser: Browser, book: Classification, note_rows: Size) {
     ui.focus(if ui.has_focus("features") { "candidates" } else { "features" })
   }
 
+  if ui.is_pressed(:char('s')) { browser.show_suggestions() }
   if ui.is_pressed(:char('t'), help: "top") { browser.open(book, tree.root) }
   if browser.inquiry.group is not none and ui.is_pressed(:escape, help: "matches") {
     browser.return_to_matches(book)
@@ -54,13 +56,6 @@ fn heard_words(current: Inquiry) {
   if not meanings.is_empty() {
     labeled(" Local: ", Run { text: meanings.join("; "), style: Style { color: :cyan } })
   }
-}
-
-fn unused_words(found: Search, max_rows: Size) {
-  if found.unused.is_empty() { return }
-  ui.column(height: :at_most(max_rows), padding: (1, 0), () => {
-    ui.text("Not used: {found.unused.map(word => word.spelling).join(", ")}", style: warning)
-  })
 }
 
 fn labeled(label: Str, content: Run) {

@@ -2,11 +2,12 @@
 import ./classification { Classification }
 import ./notes
 import ./search { Search }
+import ./suggestions { Suggestion }
 import ./synonyms { Region }
 import ./tree { Id }
 import ./words
 
-pub type Step = searched(Frozen<Search>) | opened(Id) | returned_to_matches
+pub type Step = searched(Frozen<Search>) | corrected(Suggestion) | opened(Id) | returned_to_matches
 
 pub type Inquiry {
   pub readonly original_words: Text,
@@ -24,11 +25,14 @@ pub type Inquiry {
     some(:searched(found)) => @group is none and identical(found, @search)
     some(:opened(group)) => @group == group
     some(:returned_to_matches) => @group is none
-    none => false
+    some(:corrected(_)) | none => false
   }
   // Nothing changes without one more step, and the search only changes by a step that says so.
+  // A correction alone has two steps, which are its own and its search's.
   claim every method {
-    identical(self, old self) or @route.size == (old @route).size + 1
+    identical(self, old self)
+      or @route.size == (old @route).size + 1
+      or @route[(old @route).size..] is [:corrected(_), :searched(_)]
   }
   claim every method {
     identical(@search, old @search) or @route.last() is some(:searched(_))
@@ -96,6 +100,14 @@ pub fn Inquiry.search_again(edit self, book: Classification, typed: Str, region:
   @search = Frozen.of(search.run(book, typed, region))
   @group = none
   @candidates = offer_matches(book, @search.value)
+  @route.push(:searched(@search))
+}
+
+pub fn Inquiry.correct(edit self, book: Classification, taken: Suggestion) {
+  @search = Frozen.of(search.run(book, taken.applied_to(@search.typed), @search.region))
+  @group = none
+  @candidates = offer_matches(book, @search.value)
+  @route.push(:corrected(taken))
   @route.push(:searched(@search))
 }
 

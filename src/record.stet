@@ -124,6 +124,7 @@ fn headline(step: Step, book: Classification) -> Text {
       place = if found.region is some(region) { " in {region}" } else { "" }
       "Searched for \"{found.typed}\"{place}"
     }
+    :corrected(taken) => "Corrected \"{taken.typed}\" to \"{taken.meant}\""
     :opened(group) => "Opened {book.tree.name(group)}"
     :returned_to_matches => "Went back to the matches"
   }

@@ -11,6 +11,9 @@ import ./words { Phrase, Word }
 // `destination` is that of the first new note which taking it would make apply.
 pub data Suggestion { typed: Text, meant: Text, slips: Slips, destination: Id? }
 
+// Replaces the word or the pair wherever it stands whole, and leaves the rest as it was typed.
+pub fn Suggestion.applied_to(self, text: Str) -> Text { words.around(text, @typed).join(@meant) }
+
 // All that suggestions are drawn from. `local_names` are those of her own region alone.
 pub data Sources {
   indexed: read Vocabulary,

@@ -6,6 +6,7 @@ import ./browser_view
 import ./classification { Classification }
 import ./inquiry { Record }
 import ./record
+import ./suggestion_view
 
 // This runs again after every key, so it changes the state only inside a handler.
 pub fn show(edit state: App, book: Classification) {
@@ -16,6 +17,8 @@ pub fn show(edit state: App, book: Classification) {
     words_screen(edit state, book)
   } else if state.browser?.proposed is some(finished) {
     record_screen(edit state, book, finished)
+  } else if edit state.browser is some(current) and current.suggestion_row is some(row) {
+    suggestion_view.show_list(edit current, book, row)
   } else {
     browser_screen(edit state, book)
   }

@@ -3,6 +3,7 @@ import ./app { Browser }
 import ./notes
 import ./sample
 
+const up = "\x1b[A"
 const down = "\x1b[B"
 const right = "\x1b[C"
 const left = "\x1b[D"
@@ -239,6 +240,7 @@ test "whatever she presses, a record has her first words and is complete only fo
 table Saying | typed: Str {
   local_name | "catraieiro"
   with_note  | "Mariscador, for the family"
+  by_ear     | "Mariscador, for the FAMLY"
   circle     | "fishes to eat and sells the catch"
   lone       | "trawler"
   unknown    | "astronaut"
@@ -261,6 +263,8 @@ type Action =
   | top
   | matches
   | back_out
+  | look_at_suggestions
+  | take_suggestion
 
 type Actions = List<Action> where it.size <= 12
 
@@ -345,6 +349,14 @@ fn Model.act(edit self, action: Action, book: Classification, selected: Str?) ->
       escape
     }
     :back_out => if selected is none { "u{escape}" } else { "\r{escape}" }
+    :look_at_suggestions => if @saying is :by_ear { "s{down}{escape}" } else { "s" }
+    :take_suggestion => {
+      if @saying is not :by_ear { return "s" }
+      @route.push(`Corrected "famly" to "family"`)
+      @saying = :with_note
+      @record_search()
+      "s\r"
+    }
   }
 }
 
@@ -499,4 +511,109 @@ test "a line lists the unused words, if there are any, even with no candidates" 
   var visit = Visit.in_region()
   screen = visit.press("mariscadora for the famly\r").text()
   expect screen.contains("Not used: mariscadora, famly") and screen.contains("0 candidates")
+}
+
+// Types the keys, and returns the codes that are then on offer.
+fn Visit.offered_after(edit self, keys: Str) -> Text {
+  _ = @press(keys)
+  @browser().inquiry.candidates.map(id => @book.tree.code(id)).join(" ")
+}
+
+fn Visit.print(edit self) -> Text {
+  _ = @press("p")
+  record.text(@state.confirmed else panic("nothing was confirmed"), @book)
+}
+
+test "taking a suggestion searches again, and the record has her first words and the correction" {
+  var visit = Visit.in_region()
+  expect visit.offered_after("Fishing, for the famly\r") == "6222 6223 6340"
+  expect visit.press("").text().contains("s suggests: famly → family  leads to 6340")
+  expect visit.offered_after("s\r") == "6340 6222 6223"
+  expect not visit.press("").text().contains("Not used")
+  _ = visit.press("\r")
+  expect visit.print().lines() == [
+    "Code:    6340 Subsistence fishers and gatherers",
+    "Status:  complete",
+    "Words:   Fishing, for the famly",
+    "Region:  Upper River",
+    "Route:",
+    `  1. Searched for "Fishing, for the famly" in Upper River`,
+    `  2. Corrected "famly" to "family"`,
+    `  3. Searched for "Fishing, for the family" in Upper River`,
+    "  4. A note on 622 offered 6340: Fishing mainly to feed the household is subsistence work.",
+    `  5. Chose 6340 Subsistence fishers and gatherers, found by "fishing", following the note on 622`,
+  ]
+}
+
+test "looking at the suggestions keeps her marks and her selection, and adds no step" {
+  var visit = Visit.in_region()
+  before = visit.press("Fishing, for the famly\r {down}").text()
+  expect before.contains("● 6222")
+  expect ui.highlighted_text(visit.press("s")).contains("famly → family  leads to 6340")
+  after = visit.press(escape)
+  expect after.text() == before and ui.highlighted_text(after).contains("6223")
+  _ = visit.press("{up}\r")
+  printed = visit.print()
+  expect printed.starts_with("Code:    6222") and not printed.contains("family")
+  expect printed.lines()[5..] == [
+    `  1. Searched for "Fishing, for the famly" in Upper River`,
+    `  2. Chose 6222 River and lake fishers, found by "fishing"`,
+  ]
+}
+
+test "one correction can give the next a destination, and the record has both in order" {
+  var visit = Visit.in_region()
+  expect visit.offered_after("mariscadora for the famly\rs{down}\r") == "6222 6223 6340"
+  expect visit.press("s").text().count("→") == 1
+  expect visit.press("").text().contains("famly → family  leads to 6340")
+  expect visit.offered_after("\r\r") == "6340 6222 6223"
+  expect steps_taken(visit.print().lines()) == [
+    `Searched for "mariscadora for the famly" in Upper River`,
+    `Corrected "mariscadora" to "mariscador"`,
+    `Searched for "mariscador for the famly" in Upper River`,
+    `Corrected "famly" to "family"`,
+    `Searched for "mariscador for the family" in Upper River`,
+  ]
+}
+
+test "a mended stem and a mended word are searched together" {
+  var visit = Visit.in_region()
+  expect visit.offered_after("captian padler\rs\rs\r") == "9331 3152"
+  expect visit.press("").text().contains("Heard: captain paddler")
+}
+
+test "two words are joined in one correction" {
+  var visit = Visit.in_region()
+  expect visit.offered_after("deck hand\rs\r\r") == "8351"
+  expect visit.print().contains(`2. Corrected "deck hand" to "deckhand"`)
+}
+
+test "a correction has the classification's accents, and stays in the current words" {
+  var visit = Visit.in_region()
+  expect visit.offered_after("moso de conves\rs\r") == "8351"
+  screen = visit.press(each("", "e\r", "{ask_for_region}{down}\r")).text()
+  expect screen.contains("Heard: moço de conves") and screen.contains("moço de convés = deckhand")
+}
+
+test "another region has its own suggestions, even if the list was open" {
+  var visit = Visit.in_region("Lakes")
+  expect visit.press("pilota\r").text().contains("pilota → piloto  leads to 9331")
+  screen = visit.press("{each("", "s{down}{down}")}{ask_for_region}{home}{down}\r").text()
+  expect screen.contains("s suggests: pilota → pilot") and not screen.contains("piloto")
+  expect visit.press("s").text().count("→") == 2
+}
+
+test "s does nothing if there are no suggestions" {
+  var visit = Visit.in_region("Lakes")
+  screen = visit.press("mariscadora\r").text()
+  expect screen.contains("Not used: mariscadora") and not screen.contains("suggests")
+  expect visit.press("s").text() == screen
+}
+
+test "a suggestion can be taken from the tree, and isn't remembered for the next person" {
+  var visit = Visit.in_region()
+  expect visit.offered_after("portr, portr\rts\r") == "9333"
+  expect visit.press("").text().contains("Heard: porter, porter")
+  expect visit.press("\r").text().count("Corrected") == 1
+  expect visit.offered_after("{escape}nportr\r") == ""
 }

@@ -1,0 +1,41 @@
+// Unused words, and the suggestions for them.
+import extra/term_ui as ui
+import extra/tui { Run, Style }
+import ./app { Browser }
+import ./classification { Classification }
+import ./search { Search }
+import ./suggestions { Suggestion }
+
+const bold = Style { bold: true }
+const warning = Style { color: :yellow }
+
+// This goes above the candidates.
+pub fn summary(found: Search, book: Classification, unused_rows: Size) {
+  if found.unused.is_empty() { return }
+  ui.column(height: :at_most(unused_rows), padding: (1, 0), () => {
+    ui.text("Not used: {found.unused.map(word => word.spelling).join(", ")}", style: warning)
+  })
+
+  first = found.suggestions.first() else return
+  key: List<Run> = [Run { text: " s", style: bold }, Run { text: " suggests: " }]
+  ui.styled_text(key + describe(first, book), wraps: false)
+}
+
+pub fn show_list(edit browser: Browser, book: Classification, selected: Size) {
+  found = browser.inquiry.search
+  ui.label(" Heard: {found.typed}")
+  ui.panel("What did they mean?", padding: (1, 0), () => {
+    browser.suggestion_row = ui.list("suggestions", found.suggestions.size, selected, row => {
+      ui.styled_text(describe(found.suggestions[row], book), wraps: false)
+    })
+  })
+
+  if ui.is_pressed(:enter, help: "take") { browser.take_suggestion(book, selected) }
+  if ui.is_pressed(:escape, help: "back") { browser.suggestion_row = none }
+}
+
+fn describe(suggestion: Suggestion, book: Classification) -> List<Run> {
+  change = Run { text: "{suggestion.typed} → {suggestion.meant}" }
+  code = suggestion.destination else return [change]
+  [change, Run { text: "  leads to {book.tree.name(code)}", style: warning }]
+}
