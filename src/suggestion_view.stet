@@ -34,6 +34,18 @@ pub fn show_list(edit browser: Browser, book: Classification, selected: Size) {
   if ui.is_pressed(:escape, help: "back") { browser.suggestion_row = none }
 }
 
+// This goes above a record that's waiting to be confirmed.
+pub fn warn_of_missed_note(found: Search, book: Classification) {
+  first = found.suggestions.first_where(each => each.destination is not none) else return
+  ui.column(padding: (1, 0), () => {
+    ui.text(
+      "A note would apply if a word were corrected. To do that, press Esc and then s.",
+      style: warning,
+    )
+    ui.styled_text(describe(first, book), wraps: false)
+  })
+}
+
 fn describe(suggestion: Suggestion, book: Classification) -> List<Run> {
   change = Run { text: "{suggestion.typed} → {suggestion.meant}" }
   code = suggestion.destination else return [change]

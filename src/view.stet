@@ -74,6 +74,7 @@ fn browser_screen(edit state: App, book: Classification) {
 }
 
 fn record_screen(edit state: App, book: Classification, finished: Record) {
+  suggestion_view.warn_of_missed_note(finished.search.value, book)
   ui.panel("Print this record?", padding: (1, 0), () => {
     ui.scroll("record", () => ui.text(record.text(finished, book)))
   })

@@ -617,3 +617,20 @@ test "a suggestion can be taken from the tree, and isn't remembered for the next
   expect visit.press("\r").text().count("Corrected") == 1
   expect visit.offered_after("{escape}nportr\r") == ""
 }
+
+test "she's warned of a missed note before she prints, and the warning isn't in the record" {
+  var visit = Visit.in_region()
+  screen =
+    visit.press("Fishing, for the famly\r{each(" {down}s{escape}{up}\r", "u", "t\r")}").text()
+  expect screen.contains("Print this record?") and screen.contains("A note would apply")
+  expect screen.contains("famly → family  leads to 6340")
+  printed = visit.print()
+  expect not printed.contains("family") and not printed.contains("note")
+}
+
+test "the warning names only the first such suggestion, and goes when there's none" {
+  screen = screen_after("captian padler\ru")
+  expect screen.contains("padler → paddler  leads to 9331") and screen.count("→") == 1
+  after = screen_after(each("captian padler\rs\r\r", "Fishing, for the famly\rs\r\r", "portr\ru"))
+  expect after.contains("Print this record?") and not after.contains("would apply")
+}
