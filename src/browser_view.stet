@@ -70,7 +70,9 @@ fn candidate_list(edit browser: Browser, book: Classification) {
     count.with_noun("candidate", "candidates")
   }
 
-  ui.panel(title, height: :weighted(2), () => {
+  found = browser.inquiry.search
+  share = list_share(found.notes.size, has_unused: not found.unused.is_empty())
+  ui.panel(title, height: :weighted(share), () => {
     if count == 0 {
       return ui.text("Nothing in the index has these words. Try others, or browse from the top.")
     }
@@ -79,6 +81,16 @@ fn candidate_list(edit browser: Browser, book: Classification) {
       candidate_row(browser, book, browser.inquiry.candidates[row])
     })
   })
+}
+
+// Notes and unused words take up rows, so the list then needs a larger share of what's left to
+// show three candidates on a terminal of 24.
+table list_share(note_count: Size, has_unused: Bool) -> u16 {
+  0 | _     => 2
+  1 | false => 2
+  1 | true  => 3
+  _ | false => 3
+  _ | true  => 4
 }
 
 fn candidate_row(browser: Browser, book: Classification, code: Id) {
@@ -118,12 +130,14 @@ fn selection_details(found: Search, book: Classification, code: Id, note_rows: S
       book.tree.lineage(book.tree.categories[code].parent).map(group => book.tree.name(group))
     ui.label(if groups.is_empty() { "A top group" } else { "In {groups.join(" ‹ ")}" }, style: dim)
 
-    if found.note_sending_to(code) is some(note) { show_note(note, book, recommended, note_rows) }
+    (sending, excluding) = (found.note_sending_to(code), found.notes_excluding(book, code))
+    makes_room = sending is not none and not excluding.is_empty() and not found.unused.is_empty()
+    max_rows = if makes_room { max(note_rows - 1, 1) } else { note_rows }
+    if sending is some(note) { show_note(note, book, recommended, max_rows) }
 
-    excluding = found.notes_excluding(book, code)
     disputed = excluding.first_where(note => note.is_contradicted(book.tree, found.notes, code))
     note = disputed else excluding.first() else return
-    show_note(note, book, warning, note_rows)
+    show_note(note, book, warning, max_rows)
     if disputed is not none {
       ui.text("The notes disagree, so ask which is the main work.", style: warning)
     }

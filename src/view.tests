@@ -634,3 +634,18 @@ test "the warning names only the first such suggestion, and goes when there's no
   after = screen_after(each("captian padler\rs\r\r", "Fishing, for the famly\rs\r\r", "portr\ru"))
   expect after.contains("Print this record?") and not after.contains("would apply")
 }
+
+test "on 80 by 24, three candidates and a feature show, whatever else does" {
+  note = sentence.repeat(each(1, 2, 40))
+  var visit = Visit.with_notes("622,family,6340,{note}\n6340,sells,6222,{note}\n")
+  visit.state.region = "Upper River"
+  unused = each("", "zebra", "portr", List.filled_by(30, at => "portr{at}").join(" ") + " portr")
+  _ = visit.press("mariscador {each("", "family", "family sells")} {unused}\r")
+  for key in ["", down, down, "{home}{left}{left}", "t"] {
+    screen = visit.press(key).text()
+    listed = screen.lines().count(line => line.strip_prefix("│  ")?.get(0) is some('0'..='9'))
+    expect listed >= min(3, visit.browser().inquiry.candidates.size)
+    expect cells(screen, "Task") != [] or visit.browser().inquiry.group is not none
+    expect screen.contains("s suggests: portr → porter") == unused.contains("portr")
+  }
+}
