@@ -23,8 +23,10 @@ started = time.monotonic()
 
 def lap(name):
     global started
-    print(f"{name}: {time.monotonic() - started:.2f} s")
+    seconds = time.monotonic() - started
+    print(f"{name}: {seconds:.2f} s")
     started = time.monotonic()
+    return seconds
 
 
 program = Program("book", "--region", "region 7", output="coded.txt")
@@ -41,5 +43,13 @@ lap("a chain of notes")
 story = " ".join(f"word{n}" for n in range(500))
 program.press(f"\x1b[200~{story} job9 kind9\x1b[201~\r\rp", then="Printed 0009")
 lap("a long story")
+
+# Most of these are close to hundreds of words, which may be local names or call on a note.
+by_ear = "comon jobb12345 jbo54321 job7777x job1111x cas1234 caes2345 case345x case123x locl4007 local107x chian"
+program.press(f"{by_ear}\r", then="leads to")
+assert lap("twelve words by ear") < 0.5
+program.press("s\r\rp", then="Printed")
+lap("a correction")
 assert program.quit() == 0
 assert f"Words:   {story} job9 kind9\n" in open("coded.txt").read()
+assert open("coded.txt").read().count("Corrected") == 1
