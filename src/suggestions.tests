@@ -209,8 +209,9 @@ test "any words have the unused words, suggestions and corrections that the mode
   seed: u64,
 ) {
   var rng = random.new(seed)
-  var pool = List.filled_by(12, _ => made_up_word(edit rng))
-  pool.append([pool[0] + pool[1], pool[1] + pool[2], pool[2] + pool[2]])
+  var pool = List<Text>()
+  while pool.size < 12 { pool.push_unique(made_up_word(edit rng)) }
+  for (first, second) in [(0, 1), (1, 2), (2, 2)] { pool.push_unique(pool[first] + pool[second]) }
   terms = pool + pool.map(word => "{word}*")
   model = Model {
     phrases: List.filled_by(2, _ => pick(edit rng, terms) + [pool[0]]),
