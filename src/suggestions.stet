@@ -72,12 +72,11 @@ fn heard_in(text: Str, local_names: [Synonym]) -> List<Text> {
 
 // Returns at least the notes that these words match, quickly even if there are many of both.
 fn notes_in_reach(all: [Note], heard: [Text]) -> List<Note> {
-  var beginnings = Set<Text>()
-  for word in heard {
-    for beginning in words.beginnings(word) { beginnings.add(beginning) }
-  }
-
-  all.filter(note => note.words.terms.all(term => beginnings.has(term.letters)))
+  sorted = heard.sorted()
+  all.filter(note => note.words.terms.all(term => {
+    at = sorted.partition_point(word => word < term.letters)
+    sorted.get(at) is some(word) and word.starts_with(term.letters)
+  }))
 }
 
 // The index's words are gathered once, as it's loaded. The others depend on the region.

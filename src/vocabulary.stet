@@ -9,7 +9,11 @@ const shortest_stem = 5
 // `source` is the first phrase that has the word, and so says which accents it has.
 type Known { letters: Letters, source: Frozen<Text> }
 
-pub type Vocabulary { whole: Map<Text, Known> = Map(), stems: Map<Text, Known> = Map() }
+pub type Vocabulary {
+  whole: Map<Text, Known> = Map(),
+  stems: Map<Text, Known> = Map(),
+  max_stem_size: Size = 0,
+}
 
 // A word that may have been meant, in lower case with its accents.
 pub data Near { spelling: Text, slips: Slips }
@@ -19,6 +23,7 @@ pub fn Vocabulary.new() -> Vocabulary { Vocabulary {} }
 pub fn Vocabulary.add(edit self, phrase: Phrase) {
   source = Frozen.of(phrase.text)
   for term in phrase.terms {
+    if term.is_stem { @max_stem_size = max(@max_stem_size, term.letters.size) }
     edit known = if term.is_stem { @stems } else { @whole }
     if not known.has(term.letters) {
       known[term.letters] = Known { letters: Letters(term.letters), source }
@@ -27,7 +32,8 @@ pub fn Vocabulary.add(edit self, phrase: Phrase) {
 }
 
 pub fn Vocabulary.matches(self, word: Str) -> Bool {
-  @whole.has(word) or words.beginnings(word).any(beginning => @stems.has(beginning))
+  @whole.has(word)
+    or words.beginnings(word.first_bytes(@max_stem_size)).any(beginning => @stems.has(beginning))
 }
 
 // Returns none unless this is one of the whole words.

@@ -50,6 +50,8 @@ program.press(f"{by_ear}\r", then="leads to")
 assert lap("twelve words by ear") < 0.5
 program.press("s\r\rp", then="Printed")
 lap("a correction")
+program.press(f"\x1b[200~chian {'ab' * 20_000}\x1b[201~\rs\r\rp", then="Printed 0800")
+lap("a correction beside a huge word")
 assert program.quit() == 0
 assert f"Words:   {story} job9 kind9\n" in open("coded.txt").read()
-assert open("coded.txt").read().count("Corrected") == 1
+assert open("coded.txt").read().count("Corrected") == 2
