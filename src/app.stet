@@ -201,11 +201,22 @@ pub fn Browser.give_up(edit self, book: Classification) {
 pub fn Browser.back_out(edit self) { @proposed = none }
 
 pub fn Browser.show_suggestions(edit self) {
+  claim identical(self, Browser { ..old self, suggestion_row: @suggestion_row })
+
   if not @inquiry.search.suggestions.is_empty() { @suggestion_row = 0 }
 }
 
 pub fn Browser.take_suggestion(edit self, book: Classification, row: Size) {
   require row < @inquiry.search.suggestions.size
+  claim @inquiry.search.typed
+    == (old @inquiry.search).suggestions[row].applied_to(old @inquiry.search.typed)
+  claim @inquiry.candidates
+    == Inquiry.new(book, @inquiry.search.typed, old @inquiry.search.region).candidates
+  claim identical(
+    @inquiry.route,
+    old @inquiry.route
+      + [:corrected((old @inquiry.search).suggestions[row]), :searched(@inquiry.search)],
+  )
 
   @leave_list()
   @inquiry.correct(book, @inquiry.search.suggestions[row])

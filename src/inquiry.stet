@@ -104,6 +104,15 @@ pub fn Inquiry.search_again(edit self, book: Classification, typed: Str, region:
 }
 
 pub fn Inquiry.correct(edit self, book: Classification, taken: Suggestion) {
+  claim @search.typed == taken.applied_to(old @search.typed)
+  claim @group is none and @search.is_for(book, @search.typed, old @search.region)
+  claim @follows_notes(book, @search.typed)
+  claim identical(@route, old @route + [:corrected(taken), :searched(@search)])
+
+  // She's offered exactly what typing the corrected words would have offered.
+  claim identical(@search, Inquiry.new(book, @search.typed, old @search.region).search)
+  claim @candidates == Inquiry.new(book, @search.typed, old @search.region).candidates
+
   @search = Frozen.of(search.run(book, taken.applied_to(@search.typed), @search.region))
   @group = none
   @candidates = offer_matches(book, @search.value)

@@ -117,6 +117,10 @@ pub fn code_name(finished: Record, book: Classification) -> Text {
 
 fn headline(step: Step, book: Classification) -> Text {
   claim if step is :searched(found) { result.starts_with("Searched for \"{found.typed}\"") }
+  claim if step is :corrected(taken) {
+    result == "Corrected \"{taken.typed}\" to \"{taken.meant}\""
+  }
+
   claim if step is :opened(group) { result.ends_with(book.tree.categories[group].title) }
 
   match step {

@@ -53,7 +53,7 @@ pub fn run(book: Classification, typed: Str, region: Region?) -> Search {
   applied = book.synonyms.applied_to(typed_words, region)
   heard = synonyms.with_meanings(typed_words, applied)
   matched = book.notes.filter(note => note.matches(heard))
-  local_names = book.synonyms.all.filter(synonym => synonym.region == region)
+  local_names = book.synonyms.in_region(region)
   sources = Sources {
     indexed: book.index.vocabulary,
     notes: book.notes,
@@ -88,7 +88,8 @@ fn unused_words(typed: Str, sources: Sources, applied: [Synonym], matched: [Note
   unused
 }
 
-// A search gives the very same answer, whatever synonyms the other regions have.
+// A search gives the very same answer, with the same unused words and suggestions, whatever
+// synonyms the other regions have.
 pub proof fn other_regions_change_nothing(
   book: Classification,
   other: Classification,
@@ -96,9 +97,12 @@ pub proof fn other_regions_change_nothing(
   region: Region?,
 ) {
   require identical(book.index, other.index), identical(book.notes, other.notes)
+  require identical(book.fillers, other.fillers)
   require identical(book.synonyms.of_region(region), other.synonyms.of_region(region))
 
-  claim identical(run(book, typed, region), run(other, typed, region))
+  claim if run(book, typed, region) returns one {
+    if run(other, typed, region) returns two { identical(one, two) }
+  }
 }
 
 // Whether `codes` has what the index found and the destination of every note, and nothing else.

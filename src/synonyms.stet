@@ -81,6 +81,12 @@ pub spec fn Synonyms.of_region(self, region: Region?) -> [Synonym] {
   @all.filter(synonym => synonym.region == region)
 }
 
+pub fn Synonyms.in_region(self, region: Region?) -> List<Synonym> {
+  claim identical(result, @of_region(region))
+
+  @all.filter(synonym => synonym.region == region)
+}
+
 // Returns the synonyms that some typed words call on. With no region there are none.
 pub fn Synonyms.applied_to(self, typed: [Text], region: Region?) -> List<Synonym> {
   claim identical(result, @of_region(region).filter(synonym => synonym.is_said_in(typed)))
