@@ -649,3 +649,25 @@ test "on 80 by 24, three candidates and a feature show, whatever else does" {
     expect screen.contains("s suggests: portr → porter") == unused.contains("portr")
   }
 }
+
+test "whatever she presses, the words change only by a correction that the record shows" (
+  columns: u8,
+  rows: u8,
+  choices: List<u8>,
+) {
+  var visit = Visit.new((Int(columns), Int(rows)))
+  _ = visit.press("Fishng, for the famly; captian\rs")
+  for choice in choices.first_items(30) {
+    events =
+      visit.session.active_events().filter(event => event is not :key(:char('e' | 'n' | 'p'), _))
+    visit.session.send_event(events[choice % events.size])
+    _ = visit.press("")
+    current = visit.browser().inquiry
+    printed = record.text(current.fall_back(visit.book, []), visit.book)
+    expect printed.lines()[2] == "Words:   Fishng, for the famly; captian"
+    for word in ["Fishng", "famly", "captian"] {
+      expect printed.count("Corrected \"{word.lower_ascii()}\"")
+        == 1 - current.search.typed.count(word)
+    }
+  }
+}
