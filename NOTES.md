@@ -1,7 +1,7 @@
 # Notes
 
 ## Open questions
-- Does "shorter ones are never suggested" cover two words that join into a known word of under four letters? It's read as a rule about slips within one word, so `ne t` suggests "net".
+- Should an added code go to the top even if a matching note excludes it? The ticket puts every added code there, but that would break rule 1, so the rule is kept. With `fishing for the family`, adding 6223 gives 6340, 6223, 6222, with 6223 selected.
 
 ## Rules that must always hold
 1. When a note matches what I typed, its destination is offered, above the category that excludes it and above every code in that category.
@@ -18,6 +18,8 @@
 12. A suggestion changes nothing until I take it, and then I'm offered exactly what typing those words would have offered.
 13. Another region's local names never change which words are unused, or what's suggested.
 14. My record keeps my first words, and shows every correction that I took.
+15. Adding a code never takes a candidate away, or lists one twice.
+16. My record shows every code that I looked up.
 
 ## Other rules
 - A code is a candidate if all the words of one of its phrases were heard. Part of a phrase counts only if no phrase has more of the words, and no whole one has as many.
@@ -36,10 +38,15 @@
 - Her own words show in lower case, with the accents that she first gave them, among the unused words, in a suggestion and in a correction's step. So does the rest of a word after a mended stem.
 - A word that the classification spells in several ways is suggested as it's first spelled: in the index, the titles, the notes, and then her region's local names.
 - A digit counts as a letter. The second of two slips may fall on the letters of the first.
-- Two words are neighbors whatever punctuation is between them, and joining them drops it. Pairs that overlap are joined from the left.
+- Two words are neighbors whatever punctuation is between them, and joining them drops it. Pairs that overlap are joined from the left. The joined word may be of any length, so `ne t` suggests "net".
 - A suggestion that would make several new notes apply shows the destination of the first in notes.csv. Alphabetical order ignores accents, and suggestions that tie keep the order typed.
-- Changing to another region closes the list of suggestions.
+- Changing to another region closes the list of suggestions, or the question "Which code?".
 - The warning about a suggestion shows for a fallback too, and even if she chose its destination.
+- An added code goes to the top of the matches and is selected, and the others keep their order. If matching notes exclude it, it goes just below the lowest of their destinations, apart from any that lead back to it in a circle.
+- A code has to be typed with the classification's case and punctuation. An unknown one stays in the field to be mended, and "No code" shows until she enters another or goes back.
+- Every code that's found adds a step and drops the marks, even if it was already on top. An unknown code, a blank and Esc change nothing.
+- A row says "added by code" only if no note or phrase gives it a reason. Like those reasons, it shows in the tree too.
+- Added codes keep their places until other words, a correction or another region make a new search. Entering the same words or choosing the same region doesn't make one.
 - The comparison shows only the features that differ among the columns on the screen. A value that isn't recorded shows as "?", and counts as a difference.
 - Below the list, a long note is cut short, to three rows on a terminal of 24, or two if a second note and unused words show too. The record has all of it, and Enter shows that without printing it.
 - A long line of unused words is cut short, to two rows on a terminal of 24.
