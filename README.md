@@ -47,6 +47,8 @@ A word is unused if it isn't a filler, matches no word or stem of a phrase, and 
 | A stem of five letters or more, in place of a beginning that's one slip away | padler → paddler |
 | A known word that two neighboring words spell, if either is unused | deck hand → deckhand |
 
+A mended stem may not make a real word. `fisheman` suggests "fisheran", which matches `fisher*` all the same. The record shows it as it was suggested, so press `e` if you'd rather spell it yourself.
+
 Words that are further off aren't found. `mekanik` and `roceiras` are listed as unused, with no suggestion, so press `e` and try another spelling. A word that's itself known isn't respelled, and a misspelling that still matches a phrase, as `fishermn` matches `fisher*`, isn't listed.
 
 ## Where records go

@@ -22,6 +22,7 @@ test listed {
   "nut"                       => "nut → nuts"
   "fihsermen"                 => "fihsermen → fishermen"
   "fiherman"                  => "fiherman → fisherman"
+  "fisheman"                  => "fisheman → fisheran"
   "fishng"                    => "fishng → fishing"
   "PRATICA"                   => "pratica → prático"
   "pratica"                   => "pratica → prático"
@@ -33,6 +34,7 @@ test listed {
   "thier"                     => ""
   "deck hand"                 => "deck hand → deckhand, deck → dock"
   "Boat-man, boat man"        => "boat man → boatman"
+  "ne t"                      => "ne t → net"
   "moso de conves"            => "moso → moço"
   "portr, portr"              => "portr → porter"
   "portr porer"               => "portr → porter, porer → porter"
