@@ -108,6 +108,15 @@ pub fn offer(codes: Tree, matched: [Note], listed: [Id]) -> List<Id> {
   destinations + all.filter(code => not is_destination(matched, code))
 }
 
+// Returns `listed` with `code` added or moved to the top, or as near it as the notes allow. The
+// rest keep their order.
+pub fn raise(codes: Tree, matched: [Note], listed: [Id], code: Id) -> List<Id> {
+  due = due_above(codes, matched, code)
+  above = listed[..listed.find(code) else listed.size]
+  place = if above.find_last_where(each => due.has(each)) is some(lowest) { lowest + 1 } else { 0 }
+  listed[..place] + [code] + listed[place..].filter(each => each != code)
+}
+
 // A code that can't be placed until those in `above` have been.
 data Waiting { code: Id, above: List<Id> }
 
