@@ -7,22 +7,30 @@ import ./synonyms { Region }
 import ./tree { Id }
 import ./words
 
-pub type Step = searched(Frozen<Search>) | corrected(Suggestion) | opened(Id) | returned_to_matches
+pub type Step =
+  | searched(Frozen<Search>)
+  | corrected(Suggestion)
+  | looked_up(Id)
+  | opened(Id)
+  | returned_to_matches
 
 pub type Inquiry {
   pub readonly original_words: Text,
   pub readonly search: Frozen<Search>,
+  // Each code that she has looked up since that search, in order, even if it's a repeat.
+  pub readonly added: List<Id> = [],
   // The group of the tree that's open, or none if the search's matches are shown.
   pub readonly group: Id? = none,
   pub readonly candidates: List<Id>,
   pub readonly route: List<Step>,
 }
-  // Among the matches she's offered all that the search found, and nothing else.
-  claim if @group is none { @search.is_listed_by(@candidates) }
+  // Among the matches she's offered all that the search found or she added, and nothing else.
+  claim if @group is none { @search.is_listed_by(@candidates, @added) }
   claim starts_with_words(@route, @original_words)
   // The route's last step is the one that led to this list.
   claim match @route.last() {
     some(:searched(found)) => @group is none and identical(found, @search)
+    some(:looked_up(code)) => @group is none and @added.last() == code
     some(:opened(group)) => @group == group
     some(:returned_to_matches) => @group is none
     some(:corrected(_)) | none => false
@@ -87,7 +95,7 @@ pub fn Inquiry.new(book: Classification, typed: Str, region: Region?) -> Inquiry
   Inquiry {
     original_words: typed,
     search: found,
-    candidates: offer_matches(book, found.value),
+    candidates: offer_matches(book, found.value, []),
     route: [:searched(found)],
   }
 }
@@ -98,8 +106,9 @@ pub fn Inquiry.search_again(edit self, book: Classification, typed: Str, region:
   claim identical(@route, old @route + [:searched(@search)])
 
   @search = Frozen.of(search.run(book, typed, region))
+  @added = []
   @group = none
-  @candidates = offer_matches(book, @search.value)
+  @candidates = offer_matches(book, @search.value, @added)
   @route.push(:searched(@search))
 }
 
@@ -114,10 +123,18 @@ pub fn Inquiry.correct(edit self, book: Classification, taken: Suggestion) {
   claim @candidates == Inquiry.new(book, @search.typed, old @search.region).candidates
 
   @search = Frozen.of(search.run(book, taken.applied_to(@search.typed), @search.region))
+  @added = []
   @group = none
-  @candidates = offer_matches(book, @search.value)
+  @candidates = offer_matches(book, @search.value, @added)
   @route.push(:corrected(taken))
   @route.push(:searched(@search))
+}
+
+pub fn Inquiry.look_up(edit self, book: Classification, code: Id) {
+  @added.push(code)
+  @group = none
+  @candidates = offer_matches(book, @search.value, @added)
+  @route.push(:looked_up(code))
 }
 
 pub fn Inquiry.open(edit self, book: Classification, group: Id) {
@@ -142,15 +159,17 @@ pub fn Inquiry.return_to_matches(edit self, book: Classification) {
   claim notes.are_obeyed(book.tree, @search.notes, @candidates)
 
   @group = none
-  @candidates = offer_matches(book, @search.value)
+  @candidates = offer_matches(book, @search.value, @added)
   @route.push(:returned_to_matches)
 }
 
-fn offer_matches(book: Classification, found: Search) -> List<Id> {
+fn offer_matches(book: Classification, found: Search, added: [Id]) -> List<Id> {
   claim notes.are_obeyed(book.tree, found.notes, result)
-  claim found.is_listed_by(result)
+  claim found.is_listed_by(result, added)
 
-  notes.offer(book.tree, found.notes, found.codes())
+  var offered = notes.offer(book.tree, found.notes, found.codes())
+  for code in added { offered = notes.raise(book.tree, found.notes, offered, code) }
+  offered
 }
 
 pub fn Inquiry.choose(self, book: Classification, code: Id) -> Record {

@@ -40,3 +40,31 @@ test "going back to the matches gives the list that the search gave" {
   current.return_to_matches(book)
   expect current.codes(book) == ["6340", "6222", "6223"]
 }
+
+fn with_added(typed: Str, added: Str) -> Text {
+  book = sample.load()
+  var current = Inquiry.new(book, typed, "Upper River")
+  for code in added.words() { current.look_up(book, sample.id(book, code)) }
+  current.codes(book).join(" ")
+}
+
+test "an added code goes on top, and one that's already there moves" {
+  expect with_added("fishing for the family", "9216") == "9216 6340 6222 6223"
+  expect with_added("boatman", "3152 8352 933 3152") == "3152 933 8352 8351 9331"
+}
+
+test "an added code that a note excludes stays below the note's destination" {
+  expect with_added("fishing for the family", "6223") == "6340 6223 6222"
+  expect with_added("fishing for the family", "622") == "6340 622 6222 6223"
+  expect with_added("fishing for the family", "9216 6221") == "9216 6340 6221 6222 6223"
+}
+
+test "added codes aren't put in the tree's lists, and are in their places when she comes back" {
+  book = sample.load()
+  var current = Inquiry.new(book, "fishing for the family", none)
+  for code in ["6223", "5111", "9216"] { current.look_up(book, sample.id(book, code)) }
+  current.open(book, sample.id(book, "835"))
+  expect current.codes(book) == ["8351", "8352"]
+  current.return_to_matches(book)
+  expect current.codes(book) == ["9216", "5111", "6340", "6223", "6222"]
+}

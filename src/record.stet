@@ -129,6 +129,7 @@ fn headline(step: Step, book: Classification) -> Text {
       "Searched for \"{found.typed}\"{place}"
     }
     :corrected(taken) => "Corrected \"{taken.typed}\" to \"{taken.meant}\""
+    :looked_up(code) => "Looked up {book.tree.name(code)}"
     :opened(group) => "Opened {book.tree.name(group)}"
     :returned_to_matches => "Went back to the matches"
   }

@@ -58,6 +58,21 @@ test "the route says whether she followed a note or went against it" {
   )
 }
 
+test "each lookup is a step, and doesn't repeat the search or hide its note" {
+  book = sample.load()
+  var current = Inquiry.new(book, "fishes for the family", none)
+  code = sample.id(book, "6221")
+  current.look_up(book, code)
+  current.look_up(book, code)
+  expect text(current.choose(book, code), book).lines()[5..] == [
+    `  1. Searched for "fishes for the family"`,
+    "  2. A note on 622 offered 6340: Fishing mainly to feed the household is subsistence work.",
+    "  3. Looked up 6221 Fish farmers",
+    "  4. Looked up 6221 Fish farmers",
+    "  5. Chose 6221 Fish farmers, despite the note that sends it to 6340",
+  ]
+}
+
 test "however she ends at a code, the route says so just if a note excludes it" {
   book = sample.load()
   current = Inquiry.new(book, "fishes for the family", none)

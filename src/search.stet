@@ -105,17 +105,21 @@ pub proof fn other_regions_change_nothing(
   }
 }
 
-// Whether `codes` has what the index found and the destination of every note, and nothing else.
-pub spec fn Search.is_listed_by(self, codes: [Id]) -> Bool {
+// Whether `codes` has what the index found, the destination of every note and the `added` codes,
+// and nothing else.
+pub spec fn Search.is_listed_by(self, codes: [Id], added: [Id]) -> Bool {
   @matches.all(found => codes.has(found.code))
     and @notes.all(note => codes.has(note.destination))
+    and added.all(code => codes.has(code))
     and every code in codes {
-      @matches.any(found => found.code == code) or @notes.any(note => note.destination == code)
+      @matches.any(found => found.code == code)
+        or @notes.any(note => note.destination == code)
+        or added.has(code)
     }
 }
 
 pub fn Search.codes(self) -> List<Id> {
-  claim @is_listed_by(result)
+  claim @is_listed_by(result, [])
 
   var codes = @matches.map(found => found.code)
   for note in @notes { codes.push_unique(note.destination) }
