@@ -5,6 +5,9 @@ import ./inquiry { Inquiry, Record }
 import ./synonyms { Region }
 import ./tree { Id }
 
+// A code that she's typing, and the last one that she entered in vain.
+pub data Lookup { draft: Text = "", unknown: Text? = none }
+
 // A list of candidates, and where she is in it.
 pub type Browser {
   pub readonly inquiry: Inquiry,
@@ -14,6 +17,8 @@ pub type Browser {
   pub readonly proposed: Record? = none,
   // The selected row of the list of suggestions, while that's shown.
   pub suggestion_row: Size? = none,
+  // This is none unless she's being asked for a code.
+  pub lookup: Lookup? = none,
 }
   // No mark or record is left over from an earlier list.
   claim every code in @marked { @inquiry.candidates.has(code) }
@@ -222,6 +227,24 @@ pub fn Browser.take_suggestion(edit self, book: Classification, row: Size) {
   @inquiry.correct(book, @inquiry.search.suggestions[row])
 }
 
+pub fn Browser.ask_for_code(edit self) { @lookup = Lookup {} }
+
+pub fn Browser.submit_code(edit self, book: Classification) {
+  edit lookup = @lookup else return
+  typed = unicode.trim(lookup.draft)
+  if typed.is_empty() { return }
+  match book.tree.find(typed) {
+    some(code) => @add(book, code)
+    none => lookup.unknown = Text(typed)
+  }
+}
+
+fn Browser.add(edit self, book: Classification, code: Id) {
+  @leave_list()
+  @inquiry.look_up(book, code)
+  @selected = @inquiry.candidates.find(code) else panic("an added code is among the matches")
+}
+
 pub fn Browser.go_narrower(edit self, book: Classification) {
   if @selected_code() is some(code) and book.tree.is_group(code) { @open(book, code) }
 }
@@ -266,4 +289,5 @@ fn Browser.leave_list(edit self) {
   @marked = Set()
   @proposed = none
   @suggestion_row = none
+  @lookup = none
 }

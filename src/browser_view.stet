@@ -38,11 +38,12 @@ fn show_with(edit browser: Browser, book: Classification, note_rows: Size) {
   if ui.is_pressed(:char(' '), help: "mark") { browser.toggle_mark() }
   if ui.is_pressed(:right, help: "narrower") { browser.go_narrower(book) }
   if ui.is_pressed(:left, help: "broader") { browser.go_broader(book) }
-  if ui.is_pressed(:tab, help: "scroll the features") {
+  if ui.is_pressed(:tab, help: "features") {
     ui.focus(if ui.has_focus("features") { "candidates" } else { "features" })
   }
 
   if ui.is_pressed(:char('s')) { browser.show_suggestions() }
+  if ui.is_pressed(:char('c'), help: "add code") { browser.ask_for_code() }
   if ui.is_pressed(:char('t'), help: "top") { browser.open(book, tree.root) }
   if browser.inquiry.group is not none and ui.is_pressed(:escape, help: "matches") {
     browser.return_to_matches(book)
@@ -97,16 +98,14 @@ fn candidate_row(browser: Browser, book: Classification, code: Id) {
   mark = if browser.marked.has(code) { "●" } else { " " }
   arrow = if book.tree.is_group(code) { " →" } else { "" }
   ui.styled_text(
-    [
-      Run { text: "{mark} {book.tree.name(code)}{arrow}" },
-      reason(browser.inquiry.search.value, book, code),
-    ],
+    [Run { text: "{mark} {book.tree.name(code)}{arrow}" }, reason(browser.inquiry, book, code)],
     wraps: false,
   )
 }
 
 // Says why a candidate is in the list, or why it may not belong there.
-fn reason(found: Search, book: Classification, code: Id) -> Run {
+fn reason(current: Inquiry, book: Classification, code: Id) -> Run {
+  found = current.search
   if found.notes_excluding(book, code).first() is some(note) {
     return Run { text: "  excluded: see {book.tree.code(note.destination)}", style: warning }
   }
@@ -118,10 +117,8 @@ fn reason(found: Search, book: Classification, code: Id) -> Run {
     }
   }
 
-  Run {
-    text: if found.match_for(code) is some(entry) { "  {entry.reason()}" } else { "" },
-    style: dim,
-  }
+  if found.match_for(code) is some(entry) { return Run { text: "  {entry.reason()}", style: dim } }
+  Run { text: if current.added.has(code) { "  added by code" } else { "" }, style: dim }
 }
 
 fn selection_details(found: Search, book: Classification, code: Id, note_rows: Size) {

@@ -5,6 +5,7 @@ import ./app { App }
 import ./browser_view
 import ./classification { Classification }
 import ./inquiry { Record }
+import ./lookup_view
 import ./record
 import ./suggestion_view
 
@@ -19,6 +20,8 @@ pub fn show(edit state: App, book: Classification) {
     record_screen(edit state, book, finished)
   } else if edit state.browser is some(current) and current.suggestion_row is some(row) {
     suggestion_view.show_list(edit current, book, row)
+  } else if edit state.browser is some(current) and current.lookup is not none {
+    lookup_view.show(edit current, book)
   } else {
     browser_screen(edit state, book)
   }

@@ -500,7 +500,7 @@ test "with notes of any length, she sees the candidates, the features and how ea
   expect screen.contains("The notes disagree") and cells(screen, "Task") != []
 }
 
-// The rest of this file is about words that were written by ear.
+// The next tests are about words that were written by ear.
 fn Visit.in_region(region: Str = "Upper River") -> Visit {
   Visit { ..Visit.new(), state: App { region: Text(region) } }
 }
@@ -635,6 +635,10 @@ test "the warning names only the first such suggestion, and goes when there's no
   expect after.contains("Print this record?") and not after.contains("would apply")
 }
 
+fn rows_listed(screen: Str) -> Int {
+  screen.lines().count(line => line.strip_prefix("│  ")?.get(0) is some('0'..='9'))
+}
+
 test "on 80 by 24, three candidates and a feature show, whatever else does" {
   note = sentence.repeat(each(1, 2, 40))
   var visit = Visit.with_notes("622,family,6340,{note}\n6340,sells,6222,{note}\n")
@@ -643,8 +647,7 @@ test "on 80 by 24, three candidates and a feature show, whatever else does" {
   _ = visit.press("mariscador {each("", "family", "family sells")} {unused}\r")
   for key in ["", down, down, "{home}{left}{left}", "t"] {
     screen = visit.press(key).text()
-    listed = screen.lines().count(line => line.strip_prefix("│  ")?.get(0) is some('0'..='9'))
-    expect listed >= min(3, visit.browser().inquiry.candidates.size)
+    expect rows_listed(screen) >= min(3, visit.browser().inquiry.candidates.size)
     expect cells(screen, "Task") != [] or visit.browser().inquiry.group is not none
     expect screen.contains("s suggests: portr → porter") == unused.contains("portr")
   }
@@ -668,6 +671,157 @@ test "whatever she presses, the words change only by a correction that the recor
     for word in ["Fishng", "famly", "captian"] {
       expect printed.count("Corrected \"{word.lower_ascii()}\"")
         == 1 - current.search.typed.count(word)
+    }
+  }
+}
+
+// The rest of this file is about adding a candidate by its code.
+test "c adds a code on top of the matches, to compare and choose like any other" {
+  var visit = Visit.in_region()
+  expect visit.offered_after("fishing for a boss\r") == "6222 6223 6340"
+  expect visit.press("{down}c").text().contains("Which code?")
+  expect visit.offered_after("9216\r") == "9216 6222 6223 6340"
+  frame = visit.press("")
+  expect ui.highlighted_text(frame).contains("9216 Fishery laborers  added by code")
+  expect frame.text().contains("Not used: boss")
+  expect cells(frame.text(), "Earns") == ["Earns", "Wages", "Sales", "Sales"]
+  _ = visit.press("\r")
+  expect visit.print().lines() == [
+    "Code:    9216 Fishery laborers",
+    "Status:  complete",
+    "Words:   fishing for a boss",
+    "Region:  Upper River",
+    "Route:",
+    `  1. Searched for "fishing for a boss" in Upper River`,
+    "  2. Looked up 9216 Fishery laborers",
+    "  3. Chose 9216 Fishery laborers",
+  ]
+}
+
+test "a code that's already there keeps its reason, and adding it drops the marks" {
+  var visit = Visit.in_region()
+  expect visit.offered_after("boatman\r c{each(" 9331 ", "\u{a0}9331\u{a0}")}\r")
+    == "9331 8351 8352"
+  screen = visit.press("").text()
+  expect screen.contains(`9331 Canoe paddlers  "boatman"`)
+  expect not screen.contains("●") and not screen.contains("added by code")
+  expect visit.offered_after("c3152\r\r") == "3152 9331 8351 8352"
+  expect steps_taken(visit.print().lines())[1..]
+    == ["Looked up 9331 Canoe paddlers", "Looked up 3152 Riverboat captains and pilots"]
+}
+
+test "an added code counts in the fallback" {
+  var visit = Visit.in_region()
+  expect visit.offered_after("deckhand\r") == "8351"
+  expect not visit.press("").text().contains("incomplete")
+  _ = visit.press("c8352\ru")
+  printed = visit.print()
+  expect printed.starts_with("Code:    835 Boat crews\nStatus:  INCOMPLETE\n")
+  expect printed.ends_with("Couldn't tell 8352, 8351 apart, so fell back to 835\n")
+}
+
+test "an added code that a note excludes is selected below the destination, and says why" {
+  var visit = Visit.in_region()
+  expect visit.offered_after("fishing for the family\r") == "6340 6222 6223"
+  expect visit.offered_after("c9216\r") == "9216 6340 6222 6223"
+  expect visit.offered_after("c6221\r") == "9216 6340 6221 6222 6223"
+  expect ui.highlighted_text(visit.press("")).contains("6221 Fish farmers  excluded: see 6340")
+}
+
+test "a code can be added from the tree, with no matches, and is there when she comes back" {
+  var visit = Visit.in_region()
+  expect visit.offered_after("estivador\r") == ""
+  expect visit.offered_after("tc9333\r") == "9333"
+  expect visit.offered_after("t{escape}\r") == "9333"
+  expect visit.print().lines()[5..] == [
+    `  1. Searched for "estivador" in Upper River`,
+    "  2. Opened All occupations",
+    "  3. Looked up 9333 Dock porters",
+    "  4. Opened All occupations",
+    "  5. Went back to the matches",
+    "  6. Chose 9333 Dock porters",
+  ]
+}
+
+test "in the tree, only an added code says that it was added" {
+  screen = screen_after("astronaut\rc9333\r{left}")
+  expect screen.contains("9333 Dock porters  added by code") and screen.count("added by code") == 1
+}
+
+test "each kind of new search drops the added codes, and the record keeps the lookups" {
+  var visit = Visit.in_region()
+  expect visit.offered_after("portr\rc933\r") == "933"
+  expect visit.offered_after(right) == "9331 9333"
+  expect visit.offered_after("s\r") == "9333"
+  expect visit.offered_after("c5111\re{clear_line}sailor\r") == "8351"
+  expect visit.offered_after("c5111\r{ask_for_region}{down}{down}\r") == "8351"
+  expect visit.state.region == "Lakes"
+  expect visit.offered_after("t{escape}\r") == "8351"
+  expect steps_taken(visit.print().lines()).filter(step => step.starts_with("Looked up")) == [
+    "Looked up 933 Transport laborers",
+    "Looked up 5111 Boat stewards",
+    "Looked up 5111 Boat stewards",
+  ]
+}
+
+test "the same words or the same region keep the added codes" {
+  var visit = Visit.in_region()
+  keys = each("e\r", "te\r", "e boat{escape}", "{ask_for_region}\r")
+  expect visit.offered_after("sailor\rc5111\r{keys}") == "5111 8351"
+}
+
+test "a blank, an unknown code and Esc change nothing" {
+  var visit = Visit.in_region()
+  before = visit.press("boatman\r {down}").text()
+  asking = visit.press("c").text()
+  expect visit.press(each("\r", "  \r")).text() == asking
+  refused = visit.press("6229\r").text()
+  expect refused.contains("No code 6229") and refused.contains("Which code?")
+  after = visit.press(escape)
+  expect after.text() == before and before.contains("● 8351")
+  expect ui.highlighted_text(after).contains("8352")
+  expect visit.press("c").text() == asking
+  _ = visit.press("{escape}\r")
+  expect visit.print().lines()[5..] == [
+    `  1. Searched for "boatman" in Upper River`,
+    `  2. Chose 8352 Motor canoe and ferry operators, found by "boatman"`,
+  ]
+}
+
+test "a code has to be spelled as in the classification, and she can try again" {
+  var visit = Visit.in_region()
+  typed = each("92", "09216", "92 16", "9216.", "Fishery laborers", "All occupations")
+  expect visit.press("sailor\rc{typed}\r").text().contains("No code {typed}")
+  expect visit.offered_after("{clear_line}9216\r") == "9216 8351"
+}
+
+test "Esc goes back to the tree if she came from there, and another region closes the question" {
+  expect screen_after("sailor\rt {down}c92{escape}") == screen_after("sailor\rt {down}")
+  expect screen_after("sailor\rc92{ask_for_region}{down}\r").contains("1 candidate")
+}
+
+test "the arrows move in the list after a lookup, even if she was scrolling the features" {
+  var visit = Visit.new((80, 14))
+  _ = visit.press("boatman\r\tc3152\r{down}")
+  expect visit.browser().selected == 1
+}
+
+test "c shows with the other keys, which still fit on two rows of 80" {
+  help = screen_after(each("boatman\r", "boatman\rt", "astronaut\r")).lines()[22..].join(" ")
+  expect help.starts_with("enter choose") and help.contains("c add code") and help.ends_with("quit")
+}
+
+test "on 80 by 24, three candidates show with the added one, whatever else does" {
+  note = sentence.repeat(each(1, 40))
+  var visit = Visit.with_notes("622,family,6340,{note}\n6340,sells,6222,{note}\n")
+  visit.state.region = "Upper River"
+  unused = each("", List.filled_by(30, at => "portr{at}").join(" ") + " portr")
+  _ = visit.press("mariscador {each("", "family", "family sells")} {unused}\r")
+  for code in ["6340", "9216", "5111", "933", "3152", "7115", "8351", "6221", "6222"] {
+    for keys in ["c{code}\r", left] {
+      frame = visit.press(keys)
+      expect rows_listed(frame.text()) >= min(3, visit.browser().inquiry.candidates.size)
+      expect ui.highlighted_text(frame).contains("{code} ")
     }
   }
 }

@@ -1,0 +1,23 @@
+// The screen that asks for a code to add to the matches.
+import extra/term_ui as ui
+import extra/tui { Style }
+import ./app { Browser }
+import ./classification { Classification }
+
+pub fn show(edit browser: Browser, book: Classification) {
+  ui.label(" Heard: {browser.inquiry.search.typed}")
+  ui.column(height: :fill, gap: 1, padding: (1, 1), () => {
+    ui.panel("Which code?", () => {
+      if edit browser.lookup is some(lookup) and ui.text_input("code", edit lookup.draft) {
+        browser.submit_code(book)
+      }
+    })
+
+    ui.text("Type a code or a group's code, and press Enter to add it to the matches.")
+    if browser.lookup?.unknown is some(code) {
+      ui.text("No code {code}", style: Style { color: :yellow })
+    }
+  })
+
+  if ui.is_pressed(:escape, help: "back") { browser.lookup = none }
+}
