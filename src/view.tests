@@ -1,5 +1,6 @@
 // A Session runs the view with no terminal.
 import ./app { Browser }
+import ./inquiry { Inquiry }
 import ./notes
 import ./sample
 
@@ -252,6 +253,14 @@ table Place   | region: Str? {
   estuary     | "Estuary"
 }
 
+table Recalled  | code: Str {
+  laborer       | "9216"
+  fishery_group | "622"
+  river_fisher  | "6222"
+  sea_fisher    | "6223"
+  subsistence   | "6340"
+}
+
 type Action =
   | reword(Saying)
   | abandon_rewording
@@ -265,6 +274,8 @@ type Action =
   | back_out
   | look_at_suggestions
   | take_suggestion
+  | add(Recalled)
+  | abandon_lookup
 
 type Actions = List<Action> where it.size <= 12
 
@@ -274,6 +285,7 @@ data Model {
   place: Place = :nowhere,
   group: Text? = none,
   marked: Set<Text> = Set(),
+  added: Set<Text> = Set(),
   route: List<Text> = [],
 }
 
@@ -286,6 +298,7 @@ fn Model.step(edit self, line: Str, group: Text?) {
 fn Model.record_search(edit self) {
   place = if @place.region is some(region) { " in {region}" } else { "" }
   @step("Searched for \"{@saying.typed}\"{place}", none)
+  @added = Set()
 }
 
 fn Model.return_to_matches(edit self) {
@@ -357,7 +370,20 @@ fn Model.act(edit self, action: Action, book: Classification, selected: Str?) ->
       @record_search()
       "s\r"
     }
+    :add(recalled) => {
+      @added.add(recalled.code)
+      @step("Looked up {book.tree.name(sample.id(book, recalled.code))}", none)
+      "c{recalled.code}\r"
+    }
+    :abandon_lookup => "c\r6229\r{escape}"
   }
+}
+
+// The matches are what the words find and the codes that she added, once each.
+fn Model.check_matches(self, current: Inquiry, book: Classification) {
+  found = Inquiry.new(book, @saying.typed, @place.region.map(region => Text(region)))
+  wanted = Set.of(found.candidates + @added.map(code => sample.id(book, code)))
+  expect current.candidates.sorted() == wanted.keys().sorted()
 }
 
 fn Visit.browser(self) -> Browser { @state.browser else panic("no words were entered") }
@@ -381,6 +407,10 @@ test "whatever she does, the record has the steps, the region and the code that 
   for action in actions {
     selected = visit.browser().selected_code().map(id => Text(book.tree.code(id)))
     _ = visit.press(model.act(action, book, selected))
+    if model.group is none { model.check_matches(visit.browser().inquiry, book) }
+    if action is :add(recalled) {
+      expect visit.browser().selected_code() == sample.id(book, recalled.code)
+    }
   }
 
   browser = visit.browser()

@@ -52,6 +52,11 @@ program.press("s\r\rp", then="Printed")
 lap("a correction")
 program.press(f"\x1b[200~chian {'ab' * 20_000}\x1b[201~\rs\r\rp", then="Printed 0800")
 lap("a correction beside a huge word")
+
+# A note keeps 0000 below 0001, which is the last of the chain's 800 destinations.
+program.press("common chain\rc9999\rc99\rc0000\r\rp", then="Printed 0000")
+lap("the chain of notes and three added codes")
 assert program.quit() == 0
 assert f"Words:   {story} job9 kind9\n" in open("coded.txt").read()
 assert open("coded.txt").read().count("Corrected") == 2
+assert open("coded.txt").read().count("Looked up") == 3
