@@ -227,9 +227,24 @@ pub fn Browser.take_suggestion(edit self, book: Classification, row: Size) {
   @inquiry.correct(book, @inquiry.search.suggestions[row])
 }
 
-pub fn Browser.ask_for_code(edit self) { @lookup = Lookup {} }
+pub fn Browser.ask_for_code(edit self) {
+  claim identical(self, Browser { ..old self, lookup: @lookup })
+
+  @lookup = Lookup {}
+}
 
 pub fn Browser.submit_code(edit self, book: Classification) {
+  claim if old @lookup is some(asked)
+      and not unicode.trim(asked.draft).is_empty()
+      and book.tree.find(unicode.trim(asked.draft)) is some(code) {
+    @selected_code() == code
+      and @marked.is_empty()
+      and @lookup is none
+      and identical(@inquiry.route, old @inquiry.route + [:looked_up(code)])
+  } else {
+    identical(self, Browser { ..old self, lookup: @lookup })
+  }
+
   edit lookup = @lookup else return
   typed = unicode.trim(lookup.draft)
   if typed.is_empty() { return }

@@ -46,6 +46,7 @@ pub spec fn Index.accounts_for(self, heard: [Text], matches: [Match]) -> Bool {
 // Returns a code once, with its best phrase. Whole phrases come first, and then longer ones.
 pub fn Index.find(self, heard: [Text]) -> List<Match> {
   claim @misses_none(heard, result) and @accounts_for(heard, result)
+  claim result.all_distinct(found => found.code)
 
   var matches = @entries.filter_map(entry => entry.compare(heard))
   most_heard = matches.map(found => found.heard).max() else return []

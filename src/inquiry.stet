@@ -26,6 +26,7 @@ pub type Inquiry {
 }
   // Among the matches she's offered all that the search found or she added, and nothing else.
   claim if @group is none { @search.is_listed_by(@candidates, @added) }
+  claim if @group is none { @candidates.all_distinct(code => code) }
   claim starts_with_words(@route, @original_words)
   // The route's last step is the one that led to this list.
   claim match @route.last() {
@@ -102,6 +103,7 @@ pub fn Inquiry.new(book: Classification, typed: Str, region: Region?) -> Inquiry
 
 pub fn Inquiry.search_again(edit self, book: Classification, typed: Str, region: Region?) {
   claim @group is none and @search.is_for(book, typed, region)
+  claim @added.is_empty()
   claim @follows_notes(book, typed)
   claim identical(@route, old @route + [:searched(@search)])
 
@@ -115,6 +117,7 @@ pub fn Inquiry.search_again(edit self, book: Classification, typed: Str, region:
 pub fn Inquiry.correct(edit self, book: Classification, taken: Suggestion) {
   claim @search.typed == taken.applied_to(old @search.typed)
   claim @group is none and @search.is_for(book, @search.typed, old @search.region)
+  claim @added.is_empty()
   claim @follows_notes(book, @search.typed)
   claim identical(@route, old @route + [:corrected(taken), :searched(@search)])
 
@@ -131,6 +134,18 @@ pub fn Inquiry.correct(edit self, book: Classification, taken: Suggestion) {
 }
 
 pub fn Inquiry.look_up(edit self, book: Classification, code: Id) {
+  claim @group is none and identical(@search, old @search) and @added == old @added + [code]
+  claim identical(@route, old @route + [:looked_up(code)])
+  claim notes.are_obeyed(book.tree, @search.notes, @candidates)
+  claim if not @search.notes.any(note => book.tree.holds(note.category, code)) {
+    @candidates.first() == code
+  }
+
+  // No match is taken away.
+  claim if old @group is none {
+    every kept in old @candidates { @candidates.has(kept) }
+  }
+
   @added.push(code)
   @group = none
   @candidates = offer_matches(book, @search.value, @added)
@@ -138,7 +153,7 @@ pub fn Inquiry.look_up(edit self, book: Classification, code: Id) {
 }
 
 pub fn Inquiry.open(edit self, book: Classification, group: Id) {
-  claim @group == group and identical(@search, old @search)
+  claim @group == group and identical(@search, old @search) and @added == old @added
   claim identical(@route, old @route + [:opened(group)])
   claim every child in book.tree.categories[group].children { @candidates.has(child) }
   claim every code in @candidates {
@@ -154,7 +169,7 @@ pub fn Inquiry.open(edit self, book: Classification, group: Id) {
 }
 
 pub fn Inquiry.return_to_matches(edit self, book: Classification) {
-  claim @group is none and identical(@search, old @search)
+  claim @group is none and identical(@search, old @search) and @added == old @added
   claim identical(@route, old @route + [:returned_to_matches])
   claim notes.are_obeyed(book.tree, @search.notes, @candidates)
 
@@ -166,6 +181,7 @@ pub fn Inquiry.return_to_matches(edit self, book: Classification) {
 fn offer_matches(book: Classification, found: Search, added: [Id]) -> List<Id> {
   claim notes.are_obeyed(book.tree, found.notes, result)
   claim found.is_listed_by(result, added)
+  claim result.all_distinct(code => code)
 
   var offered = notes.offer(book.tree, found.notes, found.codes())
   for code in added { offered = notes.raise(book.tree, found.notes, offered, code) }

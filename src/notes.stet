@@ -49,6 +49,7 @@ spec fn leads(codes: Tree, matched: [Note], from: Id, to: Id) -> Bool {
 fn follow(codes: Tree, matched: [Note], start: [Id]) -> List<Id> {
   claim result.size >= start.size and result[..start.size] == start
   claim is_trail(codes, matched, result, start.size)
+  claim if start.all_distinct(code => code) { result.all_distinct(code => code) }
   claim every code in result {
     every note in matched {
       if codes.holds(note.category, code) { result.has(note.destination) }
@@ -93,6 +94,7 @@ pub spec fn are_obeyed(codes: Tree, matched: [Note], offered: [Id]) -> Bool {
 pub fn offer(codes: Tree, matched: [Note], listed: [Id]) -> List<Id> {
   claim are_obeyed(codes, matched, result)
   claim every code in listed { result.has(code) }
+  claim if listed.all_distinct(code => code) { result.all_distinct(code => code) }
   claim every code in result {
     listed.has(code) or matched.any(note => note.destination == code)
   }
@@ -111,10 +113,40 @@ pub fn offer(codes: Tree, matched: [Note], listed: [Id]) -> List<Id> {
 // Returns `listed` with `code` added or moved to the top, or as near it as the notes allow. The
 // rest keep their order.
 pub fn raise(codes: Tree, matched: [Note], listed: [Id], code: Id) -> List<Id> {
+  claim every other: Id { result.has(other) == (other == code or listed.has(other)) }
+  claim if listed.all_distinct(each => each) { result.all_distinct(each => each) }
+  claim apart_from(result, code) == apart_from(listed, code)
+  claim if not matched.any(note => codes.holds(note.category, code)) { result.first() == code }
+  claim if are_obeyed(codes, matched, listed)
+      and matched.all(note => listed.has(note.destination)) {
+    are_obeyed(codes, matched, result)
+  }
+
   due = due_above(codes, matched, code)
-  above = listed[..listed.find(code) else listed.size]
+  was_at = listed.find(code) else listed.size
+  above = listed[..was_at]
   place = if above.find_last_where(each => due.has(each)) is some(lowest) { lowest + 1 } else { 0 }
-  listed[..place] + [code] + listed[place..].filter(each => each != code)
+  var raised = copy listed
+  if was_at < listed.size { _ = raised.remove(was_at) }
+  raised.insert(place, code)
+
+  // Every other code still has above it all those that it had.
+  prove every at, other in raised {
+    if at != place {
+      from = if place < at <= was_at { at - 1 } else { at }
+      listed[from] == other and every earlier in listed[..from] { raised[..at].has(earlier) }
+    }
+  }
+
+  prove every earlier in above {
+    if due.has(earlier) { raised[..place].has(earlier) }
+  }
+
+  raised
+}
+
+spec fn apart_from(listed: [Id], code: Id) -> [Id] {
+  if listed.find(code) is some(at) { listed.without(at) } else { listed }
 }
 
 // A code that can't be placed until those in `above` have been.
@@ -124,6 +156,7 @@ data Waiting { code: Id, above: List<Id> }
 fn in_order(codes: Tree, matched: [Note], destinations: [Id]) -> List<Id> {
   claim every code in destinations { result.has(code) }
   claim every code in result { destinations.has(code) }
+  claim if destinations.all_distinct(code => code) { result.all_distinct(code => code) }
   claim every at, code in result { may_go_below(codes, matched, result[..at], code) }
 
   var waiting = destinations.map(code => Waiting { code, above: due_above(codes, matched, code) })
@@ -135,6 +168,12 @@ fn in_order(codes: Tree, matched: [Note], destinations: [Id]) -> List<Id> {
 
     invariant every each in waiting {
       destinations.has(each.code) and may_go_below(codes, matched, each.above, each.code)
+    }
+
+    invariant if destinations.all_distinct(code => code) {
+      offered.all_distinct(code => code)
+        and waiting.all_distinct(each => each.code)
+        and waiting.all(each => not offered.has(each.code))
     }
 
     // A code that's been placed stays right, since the rest go below it.
@@ -163,6 +202,7 @@ spec fn may_go_below(codes: Tree, matched: [Note], above: [Id], code: Id) -> Boo
 // Returns where the notes send a code, apart from destinations that lead back to it.
 fn due_above(codes: Tree, matched: [Note], code: Id) -> List<Id> {
   claim may_go_below(codes, matched, result, code)
+  claim result.is_empty() or matched.any(note => codes.holds(note.category, code))
 
   matched
     .filter(note => note.excludes(codes, code) and not note.is_contradicted(codes, matched, code))

@@ -121,6 +121,10 @@ fn headline(step: Step, book: Classification) -> Text {
     result == "Corrected \"{taken.typed}\" to \"{taken.meant}\""
   }
 
+  claim if step is :looked_up(code) and code != tree.root {
+    result == "Looked up {book.tree.categories[code].code} {book.tree.categories[code].title}"
+  }
+
   claim if step is :opened(group) { result.ends_with(book.tree.categories[group].title) }
 
   match step {

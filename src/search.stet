@@ -8,15 +8,16 @@ import ./tree { Id }
 import ./words { Word }
 
 // `notes` are the ones that match the words.
-pub data Search {
-  typed: Text,
-  region: Region?,
-  synonyms: List<Synonym>,
-  matches: List<Match>,
-  notes: List<Note>,
-  unused: List<Word>,
-  suggestions: List<Suggestion>,
+pub type Search {
+  pub readonly typed: Text,
+  pub readonly region: Region?,
+  pub readonly synonyms: List<Synonym>,
+  pub readonly matches: List<Match>,
+  pub readonly notes: List<Note>,
+  pub readonly unused: List<Word>,
+  pub readonly suggestions: List<Suggestion>,
 }
+  claim @matches.all_distinct(found => found.code)
 
 // Whether the notes are exactly those that match what was heard, and the index's codes come from
 // that too. What was heard is the typed words, and the meanings of the region's own local names.
@@ -119,7 +120,7 @@ pub spec fn Search.is_listed_by(self, codes: [Id], added: [Id]) -> Bool {
 }
 
 pub fn Search.codes(self) -> List<Id> {
-  claim @is_listed_by(result, [])
+  claim @is_listed_by(result, []) and result.all_distinct(code => code)
 
   var codes = @matches.map(found => found.code)
   for note in @notes { codes.push_unique(note.destination) }
