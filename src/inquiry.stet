@@ -184,7 +184,12 @@ fn offer_matches(book: Classification, found: Search, added: [Id]) -> List<Id> {
   claim result.all_distinct(code => code)
 
   var offered = notes.offer(book.tree, found.notes, found.codes())
-  for code in added { offered = notes.raise(book.tree, found.notes, offered, code) }
+  for at, code in added {
+    invariant found.is_listed_by(offered, added[..at])
+
+    offered = notes.raise(book.tree, found.notes, offered, code)
+  }
+
   offered
 }
 
