@@ -59,11 +59,14 @@ fn is_within(one: [Char], other: [Char], most: Slips) -> Bool {
   (from, to) = (one[same..], other[same..])
   if from.is_empty() or to.is_empty() { return true }
 
-  mends.any(mend => {
-    mend.slips <= most
+  // This is a loop because recursing from a closure, as `any` would, trips a bug in the prover.
+  for mend in mends {
+    fits = mend.slips <= most
       and mend.from <= from.size
       and mend.to <= to.size
       and (not mend.is_swap or (from[0] == to[mend.to - 1] and from[mend.from - 1] == to[0]))
-      and is_within(from[mend.from..], to[mend.to..], most - mend.slips)
-  })
+    if fits and is_within(from[mend.from..], to[mend.to..], most - mend.slips) { return true }
+  }
+
+  false
 }
