@@ -92,19 +92,30 @@ Case, accents and punctuation don't count in the words that are matched, and nei
 Regions' names that differ only in case or spacing are one region, which is shown and printed as the file first spells it. A name that has the same words as an earlier row's, but other accents or punctuation, is a mistake at the later row. `--region` ignores case, spacing, accents and punctuation, and only needs the same words.
 
 ## What's proved
-These follow the rules in NOTES.md. They hold for any classification once it's loaded, and for the calls that return. What was *heard* is the typed words, and the meanings of the region's own local names among them.
+These hold for any classification once it's loaded. What was *heard* means the typed words, along with the meanings of any of the region's local names among them. NOTES.md has the full rules.
 
-1. **Notes.** A search applies every note whose words were all heard, and no other, and offers its destination among the matches. In each list that searching, correcting, adding a code, browsing or going back makes, the destination is above the excluding category and every code in it. The exception is notes that lead in a circle, where it's only proved to be in the list. A word matches the same word, or a stem that it begins with. Splitting text into words, without case or accents, and picking out a phrase's stems and fillers, are only tested.
-2. **Regions.** A search gives the same answer, with the same unused words and suggestions, whatever synonyms the other regions have, and applies each local name of its own region whose words were typed together and in order. The matches have the code of every phrase that was heard whole. Any other is a note's destination, a code that was added since the search, or the code of a phrase that was partly heard. New words are searched in the chosen region, and choosing another region searches the words there. No two synonyms are loaded under different spellings of the same region's words. Which spellings are refused, what `--region` finds, which partial matches are kept, and the order of the matches, are only tested.
-3. **The fallback** is the nearest category that holds the marked candidates, or all of them if fewer than two are marked. There's one unless the list has just one candidate. Only a candidate in the current list can be marked.
-4. **Incomplete codes.** A fallback is never complete, and a chosen code is complete exactly when no code has it as a parent. The record's text says which it is.
-5. **The route** begins with a search for the first words. Each later search, added code, opened group and return to the matches adds one step, a correction adds its own and then its search's, and nothing changes the first words or an earlier step. The record's text has its code, the first words and a numbered line for each step, in order, with control characters replaced. A search's line has its words, a lookup's has its code and title, and a correction's has both sides of its suggestion. The region, the rest of the route's wording and the line about the decision are only tested.
-6. **Printing.** Confirming takes the record that was proposed, and that has the route so far. When the screen closes without an error, a confirmed record's text is written, or else it's sent whole to standard error and the run fails. On standard output, no byte of it is written twice. With `--records`, none goes there: it's added to the file once, after any CUT OFF line, and synced. Nothing else in the interview writes to a file or, apart from the screen, to standard output. The screen and the write share one handler for signals. The proof doesn't follow a record through the screen, so it's only tested that `p` alone confirms one, and that it outlasts each signal, a stalled reader or a failing terminal. When "Printed" shows, which files get a CUT OFF line, and what a file holds after a kill, a power cut, a failing disk or two runs at once are only tested too, mostly on a simulated machine.
-7. **Mistakes.** A file is decoded exactly when it's UTF-8, and otherwise the mistake has its name and its first line that isn't. Finding other mistakes, reporting them, that each row is one line, and that what's loaded is what the files say, are only tested.
-8. **Suggestions.** Opening their list changes nothing else. Taking one offers exactly the candidates, in the same order, that typing the corrected words in that region would. Which words are unused, what's suggested and in what order, the destination and its warning, replacing the word in the text, and leaving the list are only tested.
-9. **Added codes.** Adding a code takes no match away, and the matches never list a code twice. The code is selected, the marks are dropped and the search stays the same. It's at the top if no matching note excludes it. It's among the matches again after a visit to the tree, and a new search drops it. A blank or an unknown code changes nothing but the question. Finding the code that was typed, how high an excluded one goes, the order of the others and the order after a visit to the tree, and Esc are only tested.
+1. **Notes.** A search applies exactly the notes whose words were all heard, and offers their destinations. In the matches and in the tree, a destination is above the category that excludes the words, and above every code in it. Where notes lead in a circle, it's only proved to be in the list.
+2. **Regions.** Your own region's local names always apply, if their words are typed together and in order. Other regions' names never change the matches, the unused words or the suggestions. Words are searched in the region that you chose, and again if you change it. One region's synonyms are never loaded under two spellings of the same words.
+3. **Matches.** Every phrase that was heard whole has its code among the matches. Any other match is a note's destination, a code that you added, or the code of a phrase that was partly heard.
+4. **The fallback** is the nearest category that holds the marked candidates, or all of them if fewer than two are marked. It's "no code" if they share no category, or the list is empty. Only a lone candidate has no fallback. No mark is left on a code that isn't in the list.
+5. **Incomplete codes.** A fallback is always incomplete, and a chosen code is incomplete exactly when it has narrower codes. The record says which it is.
+6. **The record** has the code, your first words and a numbered line for each step that you took, in order. A search's line has its words, a lookup's has its code and title, and a correction's has both spellings. Nothing that you do later changes the first words or an earlier step. Control characters are replaced.
+7. **Printing.** Confirming takes the record that was proposed. Once the screen has handed it over, it's either written or shown whole on standard error. With `--records`, it's added to the file once and synced to the disk. On standard output, no byte of it is written twice. Nothing else is written to a file or, apart from the screen, to standard output.
+8. **Mistakes.** A file that isn't UTF-8 is a mistake, at its first line that isn't.
+9. **Suggestions.** Opening their list changes nothing else. Taking one offers the same candidates, in the same order, as a fresh search for the corrected words.
+10. **Added codes.** Adding a code takes no match away, and the matches never list a code twice. The code is selected, and is at the top unless a matching note excludes it. The marks are dropped, and the words aren't searched again. The code is still among the matches after a visit to the tree, and a new search forgets it. A blank or an unknown code leaves the list and the route as they were.
 
-The screen, what each key does and comparing features are only tested too. Generated inputs compare the tree, word matching, ranking, the notes' order, an added code's place, the suggestions and the keys with plain models. That the notes can always be put in order is checked at run time, and so is that a code's position is in the tree.
+These are only tested:
+
+- **The screen and the keys.** That includes comparing features, Esc, and that only `p` confirms a record.
+- **That a record survives trouble,** such as a signal, a stalled reader, a failing terminal or disk, a kill, a power cut or two runs at once. So are when "Printed" shows, which files get a CUT OFF line, and the exit code. Most of these tests use a simulated machine.
+- **Loading.** That what's loaded is what the files say, a row to a line, that mistakes other than the encoding are found, and that any mistake is reported.
+- **Reading what you type.** Splitting text into words without case or accents, picking out stems and fillers, and finding a typed code or the region that `--region` names.
+- **The rest of the list.** Which partly heard phrases count, and any order that isn't given above, such as how high an excluded added code goes, or the order after a visit to the tree.
+- **What's suggested.** Which words are unused, the suggestions with their order, destinations and warning, and replacing the word in your text.
+- **The rest of the record.** Its region, its lines about local names, notes and the decision, and the other steps' wording.
+
+The proofs don't rule out a crash or a hang. A few things are checked as the program runs, and would stop it if they failed, such as that the notes can be put in order. Tests with generated inputs compare the tree, word matching, ranking, the notes' order, an added code's place, the suggestions and the keys with plain models.
 
 ## The code
 | In src/ | What it has |
