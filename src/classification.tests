@@ -169,3 +169,33 @@ test "a region that's spelled with other case or spacing is the same one" {
   expect book.synonyms.regions == ["Upper River", "Estuary", "Lakes"]
   expect offered(book, "juticultor", "Upper River").first() == "6111"
 }
+
+test "a ditto mark or a dash isn't a region, but a number or a name in any script is" {
+  mark = each(`""""`, "”", "\u{3003}", "''", "-")
+  expect load_with("synonyms.csv", 16, "{mark},arpoador,harpooner") fails Mistake(at)
+    and (at.file, at.line) == ("synonyms.csv", 16)
+
+  for region in ["7", "Λίμνες", "ditto"] {
+    book = load_with("synonyms.csv", 16, "{region},arpoador,harpooner")
+    expect offered(book, "arpoador", region) == ["6222"]
+  }
+}
+
+test "a spreadsheet's ditto mark isn't a title, a note, a feature, a value or a filler" {
+  (file, line, row) = each(
+    ("codes.csv", 45, `9333,933,""""`),
+    ("notes.csv", 3, `622,fish* to eat,6340,""""`),
+    ("features.csv", 32, `6223,"""",Weeks`),
+    ("features.csv", 32, `6223,Trips,""""`),
+    ("fillers.csv", 3, `""""`),
+  )
+
+  expect load_with(file, line, row) fails Mistake(at) and at.file == file and at.line == line
+}
+
+test "a value may be another sign, or have a quote in it" {
+  (written, value) = each(("-", "-"), ("✓", "✓"), (`"2"" mesh"`, `2" mesh`))
+  book = load_with("features.csv", 32, "6223,Trips,{written}")
+  lines = book.features.compare(book.tree, [sample.id(book, "6223")])
+  expect lines.any(line => line.name == "Trips" and line.values[0] == value)
+}
