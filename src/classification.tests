@@ -199,3 +199,55 @@ test "a value may be another sign, or have a quote in it" {
   lines = book.features.compare(book.tree, [sample.id(book, "6223")])
   expect lines.any(line => line.name == "Trips" and line.values[0] == value)
 }
+
+const ditto_marks = "\"'“”„‘’\u{2033}\u{3003}"
+
+// Loads the sample with one cell replaced, and quoted as a spreadsheet would.
+fn load_with_cell(file: Str, line: Int, column: Int, cell: Str) -> Classification {
+  var cells = copy csv.rows(sample_lines(file)[line - 1], ',')[0]
+  cells[column] = cell
+  load_with(file, line, cells.map(text => "\"{text.replace("\"", "\"\"")}\"").join(","))
+}
+
+test "any run of quote or ditto marks is refused at its line, in every column of every file" (
+  picks: List<u8>,
+  mark: u8,
+  row: u8,
+) {
+  (file, _) = sample.files[each(0..sample.files.size)]
+  rows = sample_rows(file)
+  line = 2 + row % rows.size
+  (marks, spaced) = (ditto_marks.char_list(), "{ditto_marks} \t\u{a0}".char_list())
+  around = picks.first_items(3).map(pick => "{spaced[pick % spaced.size]}").join("")
+  cell = "{around}{marks[mark % marks.size]}{around}"
+  expect load_with_cell(file, line, each(0..rows[0].size), cell) fails Mistake(at)
+    and at.file == file
+    and at.line == line
+}
+
+table Sign   | written: Str | is_letter_or_digit: Bool {
+  latin      | "x"          | true
+  greek      | "λ"          | true
+  han        | "湖"         | true
+  digit      | "7"          | true
+  thai_digit | "\u{e57}"    | true
+  dash       | "-"          | false
+  quote      | "”"          | false
+  guillemet  | "»"          | false
+  arrow      | "↑"          | false
+  space      | " "          | false
+  accent     | "\u{301}"    | false
+  vowel_sign | "\u{9be}"    | false
+}
+
+test "a region loads just if it has a letter or a digit, and its local name then applies in it" {
+  signs = [each(Sign.all), each(Sign.all)]
+  name = signs.map(sign => sign.written).join("")
+  if signs.any(sign => sign.is_letter_or_digit) {
+    book = load_with_cell("synonyms.csv", 16, 0, name)
+    expect offered(book, "arpoador", book.synonyms.find_region(name)) == ["6222"]
+  } else {
+    expect load_with_cell("synonyms.csv", 16, 0, name) fails Mistake(at)
+      and (at.file, at.line) == ("synonyms.csv", 16)
+  }
+}
