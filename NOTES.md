@@ -30,6 +30,7 @@
 - Words are matched without grammar, so "doesn't sell fish" matches a note on "sell fish". An excluded code can still be chosen or be the fallback, and the route then says that it went against the note.
 - Notes match the latest search's words and their local meanings. In the tree, a destination is added only to lists that have a code which the note excludes.
 - A note whose destination is inside its own category is a mistake in the classification.
+- A cell of only quote or ditto marks is a mistake even in a header, or in a column that the finder doesn't use.
 - Parents that go round in a circle are reported at a row that's in the circle.
 - A local name's words have to be typed together and in order. Its meaning is added to the typed words and doesn't replace them, and isn't looked up as a local name again.
 - The regions are those that synonyms.csv names. She's asked for one at the start, unless `--region` gives it. It stays for the next person, and changing it searches the words again.

@@ -76,7 +76,9 @@ Without `--records`, they go to standard output, which promises less. "Printed" 
 ## A classification
 It's six CSV files in UTF-8, each with a header. All but codes.csv may have no other rows. A mistake stops the program, which names the file and the line.
 
-Each row is one line, which may end in LF or CR LF. A cell in quotes may have commas and doubled quotes, but no cell may have a line break. So a quote that isn't closed on its own line, such as a ditto mark, is a mistake at that line.
+Each row is one line, which may end in LF or CR LF. A cell in quotes may have commas and doubled quotes, but no cell may have a line break. So a quote that isn't closed on its own line is a mistake at that line.
+
+No cell can stand for the one above it. A cell that holds only quote or ditto marks (`"` `'` `“` `”` `„` `‘` `’` `″` `〃`), with or without spaces, is a mistake. So is a region with no letter or digit of any script. A word such as "ditto" can't be told from a name, so it loads, and would be a region of its own.
 
 | File | Columns | What a row says |
 |-|-|-|

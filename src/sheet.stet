@@ -22,6 +22,10 @@ pub fn decode(file: Str, bytes: [u8]) -> Text {
 }
 
 const unclosed_quote = "a quote isn't closed on this line, and a cell can't have a line break"
+const only_dittos = "a cell has only quote or ditto marks, so write out what they stand for"
+
+// The last two are the double prime and the CJK ditto mark.
+const ditto_marks = ['"', '\'', '“', '”', '„', '‘', '’', '\u{2033}', '\u{3003}']
 
 // Returns the rows that aren't blank, each of which is one line. The header has to name each of
 // `columns`, in any order.
@@ -44,9 +48,20 @@ fn refuse_line_breaks(file: Str, line: Int, cells: [Text]) {
   }
 }
 
+// A spreadsheet saves a ditto mark as sound CSV, but it doesn't stand for the cell above.
+fn refuse_dittos(file: Str, line: Int, cells: [Text]) {
+  if cells.any(cell => is_ditto(cell)) { fail Mistake { file, line, message: only_dittos } }
+}
+
+fn is_ditto(cell: Str) -> Bool {
+  cell.chars.all(char => char.is_space() or ditto_marks.has(char))
+    and not unicode.trim(cell).is_empty()
+}
+
 fn read_rows(file: Str, text: Str, columns: [Str]) -> List<Row> {
   var reader = csv.named_reader(text, ',')
   refuse_line_breaks(file, reader.line, reader.names)
+  refuse_dittos(file, reader.line, reader.names)
   reader.rename_columns(name => unicode.name_key(name))
   for column in columns {
     if not reader.names.any(name => name == column) {
@@ -57,6 +72,7 @@ fn read_rows(file: Str, text: Str, columns: [Str]) -> List<Row> {
   var found = List<Row>()
   while reader.next() {
     refuse_line_breaks(file, reader.line, reader.row)
+    refuse_dittos(file, reader.line, reader.row)
     var cells = Map<Text, Text>()
     for column in columns {
       cell = reader.get(column) else panic("the header has this column")

@@ -108,3 +108,8 @@ test "each line is a row of its own, or the file is refused at the first that is
     expect titles(text) == lines[1..].filter_map(line => line.title.read).map(title => Text(title))
   }
 }
+
+test "a ditto mark is refused even in a column that isn't read" {
+  expect titles("code,title,remarks\n1,a,b\n{each("2,c", ",")}, ” \n") fails mistake(3, only_dittos)
+  expect titles("code,title,''\n1,a,b\n") fails mistake(1, only_dittos)
+}

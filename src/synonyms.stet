@@ -29,7 +29,7 @@ pub fn parse(text: Str) -> Synonyms {
     invariant every key, known in regions { name_words(known) == key }
     invariant every synonym in all { regions.get(name_words(synonym.region)) == synonym.region }
 
-    name = row.required("region")
+    name = region_name(row)
     region = regions.get_or_insert(name_words(name), name)
     if spelling(name) != spelling(region) {
       fail row.mistake(
@@ -41,6 +41,16 @@ pub fn parse(text: Str) -> Synonyms {
   }
 
   Synonyms { regions: regions.values(), all }
+}
+
+// A dash or an arrow may mean "as above", and mustn't become a region of its own.
+fn region_name(row: Row) -> Text {
+  name = row.required("region")
+  if not name.chars.any(char => unicode.is_letter(char) or unicode.is_digit(char)) {
+    fail row.mistake("the region \"{name}\" has no letter or digit")
+  }
+
+  name
 }
 
 // Returns what tells one region from another. `name_key` comes first so that it doesn't matter how
