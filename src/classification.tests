@@ -1,5 +1,6 @@
 import csv
 import ./inquiry { Inquiry }
+import ./record
 import ./sample
 import ./search
 import ./sheet { Mistake }
@@ -250,4 +251,33 @@ test "a region loads just if it has a letter or a digit, and its local name then
     expect load_with_cell("synonyms.csv", 16, 0, name) fails Mistake(at)
       and (at.file, at.line) == ("synonyms.csv", 16)
   }
+}
+
+test "a footnote's star in a title matches no other words, and prints as it's written" {
+  book = load_with_cell("codes.csv", 45, 2, "Dock porters n.e.c.*")
+  slip = search.run(book, "captian", "Upper River")
+  expect slip.codes() == [] and slip.unused.map(word => word.spelling) == ["captian"]
+  expect slip.suggestions.map(found => found.meant) == ["captain"]
+
+  cages = search.run(book, "fishing in cagse", "Upper River")
+  expect offered(book, cages.typed, "Upper River") == ["6222", "6223", "6340"]
+  expect cages.unused.map(word => word.spelling) == ["cagse"]
+  expect cages.suggestions is [only]
+    and only.meant == "cages"
+    and only.destination == sample.id(book, "6221")
+
+  current = Inquiry.new(book, "porter", "Upper River")
+  expect record.text(current.choose(book, current.candidates[0]), book).lines()[0]
+    == "Code:    9333 Dock porters n.e.c.*"
+}
+
+test "a star in a title makes no stem of a word or a filler" {
+  (title, typed) = each(
+    ("Dock porters and other work *", "workshop"),
+    ("Dock porters, grade A*", "artisan"),
+    ("Dock* porters", "dockyard"),
+  )
+
+  found = search.run(load_with_cell("codes.csv", 45, 2, title), typed, "Upper River")
+  expect found.codes() == [] and found.unused.map(word => word.spelling) == [typed]
 }
