@@ -75,3 +75,21 @@ test "any index gives the codes that a plain model does, in its order" (
   expect index.find(typed.map(word => Text(word.name))).map(each => Text(codes.code(each.code)))
     == expected
 }
+
+// Returns how the words match a lone code that has this title.
+fn match_title(title: Str, typed: Str) -> Match? {
+  codes = tree.parse("code,parent,title\n1,,{title}\n")
+  parse("phrase,code\n", codes, Set.of([Text("of")])).find(words.split(typed)).first()
+}
+
+test "stars anywhere in a title match as other punctuation does, and show as they're written" {
+  plain = "Cook of (deck)"
+  second = each(0..=plain.size)
+  first = each(0..=second)
+  pieces = [plain[..first], plain[first..second], plain[second..]]
+  (starred, dashed) = (pieces.join("*"), pieces.join("-"))
+  for typed in words.split(dashed).flat_map(word => [word, "{word}s"]) + [Text(plain), dashed] {
+    expect match_title(starred, typed)
+      == match_title(dashed, typed).map(wanted => Match { ..wanted, phrase: starred })
+  }
+}
