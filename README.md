@@ -89,7 +89,7 @@ No cell can stand for the one above it. A cell that holds only quote or ditto ma
 | features.csv | code, feature, value | Something that distinguishes this code, and those below it that have no value of their own |
 | fillers.csv | word | A word such as "the", which phrases and notes don't need |
 
-Case, accents and punctuation don't count in the words that are matched, and neither does the order of a phrase's or a note's words. In those two, `fish*` stands for any word that begins with "fish". Any other `*` in a phrase, a note's words, a synonym or a filler is a mistake.
+Case, accents and punctuation don't count in the words that are matched, and neither does the order of a phrase's or a note's words. In those two, `fish*` stands for any word that begins with "fish". Any other `*` in a phrase, a note's words, a synonym or a filler is a mistake. In a title, a `*` is only punctuation.
 
 Regions' names that differ only in case or spacing are one region, which is shown and printed as the file first spells it. A name that has the same words as an earlier row's, but other accents or punctuation, is a mistake at the later row. `--region` ignores case, spacing, accents and punctuation, and only needs the same words.
 

@@ -257,7 +257,7 @@ test "a footnote's star in a title matches no other words, and prints as it's wr
   book = load_with_cell("codes.csv", 45, 2, "Dock porters n.e.c.*")
   slip = search.run(book, "captian", "Upper River")
   expect slip.codes() == [] and slip.unused.map(word => word.spelling) == ["captian"]
-  expect slip.suggestions.map(found => found.meant) == ["captain"]
+  expect slip.suggestions.map(found => found.meant) == ["captain", "captains"]
 
   cages = search.run(book, "fishing in cagse", "Upper River")
   expect offered(book, cages.typed, "Upper River") == ["6222", "6223", "6340"]

@@ -17,7 +17,7 @@ pub fn parse(text: Str, codes: Tree, fillers: Set<Text>) -> Index {
     .map(row => Entry { phrase: row.phrase("phrase", fillers), code: codes.named_in(row, "code") })
 
   for code, category in codes.categories {
-    if not codes.is_group(code) and Phrase.parse(category.title, fillers) is some(phrase) {
+    if not codes.is_group(code) and Phrase.without_stems(category.title, fillers) is some(phrase) {
       entries.push(Entry { phrase, code })
     }
   }

@@ -127,6 +127,12 @@ pub fn Phrase.parse(text: Str, fillers: Set<Text>) -> Phrase? {
   Phrase { text, terms }
 }
 
+// Like `parse`, for a text in which a * is only punctuation, such as a footnote's.
+pub fn Phrase.without_stems(text: Str, fillers: Set<Text>) -> Phrase? {
+  plain = try Phrase.parse(text.replace("*", " "), fillers)
+  Phrase { text, terms: plain.terms }
+}
+
 spec fn Term.stands_for(self, word: Text) -> Bool {
   word == @letters or (@is_stem and appears_at(word.bytes, @letters.bytes, 0))
 }
