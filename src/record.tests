@@ -111,3 +111,13 @@ test "any words, and any route through the tree, make a record with a line for e
   steps = lines[5..].map(line => Text(line.cut_text(". ").1 else panic("a step has no number")))
   expect steps.count(step => step.starts_with("Opened ")) == groups.size
 }
+
+test "\"which has narrower codes\" comes before the phrase that found a group" {
+  book = classification.load(name => {
+    concat([sample.read_file(name), if name == "index.csv" { "boat crew,835\n" } else { "" }])
+  })
+
+  current = Inquiry.new(book, "boat crew", "Upper River")
+  expect text(current.choose(book, current.candidates[0]), book).lines().last()
+    == `  2. Chose 835 Boat crews, which has narrower codes, found by "boat crew"`
+}

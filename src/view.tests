@@ -855,3 +855,11 @@ test "on 80 by 24, three candidates show with the added one, whatever else does"
     }
   }
 }
+
+test "\"which has narrower codes\" follows the chosen title, and not a note's destination" {
+  (typed, rest) =
+    each(("fishing for the family", ", despite the note that sends it to 6340"), ("fishing", ""))
+  var visit = Visit.in_region()
+  _ = visit.press("{typed}\rc622\r\r")
+  expect visit.print().ends_with(". Chose 622 Fishery workers, which has narrower codes{rest}\n")
+}
