@@ -177,6 +177,11 @@ fn describe_fallback(undecided: [Id], parent: Id, book: Classification) -> Text 
 }
 
 fn describe_choice(finished: Record, book: Classification) -> Text {
+  // Anywhere else, these words would seem to be about another code.
+  claim if not finished.is_complete {
+    result.starts_with("Chose {book.tree.name(finished.code)}, which has narrower codes")
+  }
+
   var line = "Chose {book.tree.name(finished.code)}"
   if finished.search.match_for(finished.code) is some(found) {
     line.add(", found by {found.reason()}")
