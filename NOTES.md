@@ -56,6 +56,7 @@
 - Candidates in different top groups share no parent, so their fallback has no code, and is marked incomplete.
 - If one undecided candidate holds the others, it's the fallback. A lone candidate has no fallback. With no candidates, the words can be printed with no code, marked as incomplete.
 - The route keeps her detours, but not moves within a list or a record that she backed out of.
+- In the last step, `, which has narrower codes` comes straight after the chosen code's title, before any phrase or note.
 - Esc is always a key of its own. There are no Alt keys, so Alt-B is Esc and then `b`.
 - A control character in a record prints as U+FFFD.
 - With `--records FILE`, each confirmed record and its blank line are added to the end of FILE, and not to standard output. "Printed" shows once they're on the disk.

@@ -183,6 +183,7 @@ fn describe_choice(finished: Record, book: Classification) -> Text {
   }
 
   var line = "Chose {book.tree.name(finished.code)}"
+  if not finished.is_complete { line.add(", which has narrower codes") }
   if finished.search.match_for(finished.code) is some(found) {
     line.add(", found by {found.reason()}")
   }
@@ -192,7 +193,6 @@ fn describe_choice(finished: Record, book: Classification) -> Text {
   }
 
   line.add(overruled_notes(finished, book))
-  if not finished.is_complete { line.add(", which has narrower codes") }
   line
 }
 
