@@ -28,7 +28,9 @@ def write_classification(folder, **rows):
 
 
 class Program:
-    def __init__(self, *arguments, output, max_file_size=None):
+    def __init__(self, *arguments, output=None, errors=None, max_file_size=None):
+        """Standard output and standard error go to the files named, or else to the terminal."""
+
         def set_up():
             fcntl.ioctl(0, termios.TIOCSCTTY, 0)
             if max_file_size is not None:
@@ -36,15 +38,22 @@ class Program:
 
         self.keyboard, terminal = pty.openpty()
         fcntl.ioctl(terminal, termios.TIOCSWINSZ, struct.pack("4H", 24, 80, 0, 0))
-        with open(output, "ab") as records:
+        self.terminal_name = os.ttyname(terminal)
+        with open(output or os.dup(terminal), "ab") as records, open(errors or os.dup(terminal), "ab") as messages:
             self.process = subprocess.Popen(
                 [os.environ["PROGRAM"], *arguments],
                 stdin=terminal,
                 stdout=records,
-                stderr=terminal,
+                stderr=messages,
                 start_new_session=True,
                 preexec_fn=set_up,
             )
+        os.close(terminal)
+
+    def freeze(self, is_frozen=True):
+        """Stops the terminal from taking output, or lets it go on. Keys still arrive."""
+        terminal = os.open(self.terminal_name, os.O_RDWR | os.O_NOCTTY)
+        termios.tcflow(terminal, termios.TCOOFF if is_frozen else termios.TCOON)
         os.close(terminal)
 
     def read(self):
