@@ -1,5 +1,6 @@
 #!/usr/bin/env python3
 """Confirms a record with the built program, on a terminal that has stopped taking output."""
+import fcntl
 import os
 import signal
 import tempfile
@@ -7,7 +8,7 @@ import time
 from concurrent.futures import ProcessPoolExecutor
 from multiprocessing import get_context
 
-from keyboard import Program, write_classification
+from keyboard import Program, outside_screen, write_classification
 
 RECORD = """\
 Code:    9333 Dock porters
@@ -27,43 +28,63 @@ write_classification(
     synonyms=[("Lakes", "arpoador", "harpooner")],
 )
 
+# She tries to scroll the record before she confirms it.
+KEYS = ["porter", "\r", "\r", "\x1b[B", "p"]
+SCREEN_BEFORE = ["What work do they do?", "porter", "1 candidate", "Print this record?"]
+AT_RECORD = 3
 
-def confirm_while_frozen(destination):
-    """Returns the program, and the files that have its records and its standard error."""
-    folder = tempfile.mkdtemp(dir=".")
-    saved, errors = f"{folder}/day.txt", f"{folder}/errors.txt"
-    arguments, output = (["--records", saved], None) if destination == "records" else ([], saved)
-    program = Program("book", "--region", "Lakes", *arguments, output=output, errors=errors)
-    program.wait_for("What work do they do?")
-    program.press("porter\r\r", then="Print this record?")
-    program.freeze()
-    os.write(program.keyboard, b"p")
-    time.sleep(2)
-    return program, saved, errors
+# Whether each place can take a record while the terminal is frozen.
+CAN_SAVE = {"records": True, "output": True, "locked records": False, "full output": False, "terminal": False}
 
 
-def saves_despite_signal(destination, ending_signal):
-    program, saved, errors = confirm_while_frozen(destination)
-    program.process.send_signal(ending_signal)
-    assert program.process.wait(60) == -ending_signal
-    outcome = (open(saved).read(), open(errors).read())
-    assert outcome == (RECORD, ""), (destination, ending_signal, outcome)
+class Run:
+    """A run whose terminal froze before KEYS[frozen_at], and in which she pressed the rest anyway."""
+
+    def __init__(self, destination, frozen_at):
+        folder = tempfile.mkdtemp(dir=".")
+        self.saved, self.errors = open(f"{folder}/day.txt", "w+"), open(f"{folder}/errors.txt", "w+")
+        arguments = ["--records", self.saved.name] if destination.endswith("records") else []
+        output = {"output": self.saved.name, "full output": "/dev/full"}.get(destination)
+        self.program = Program("book", "--region", "Lakes", *arguments, output=output, errors=self.errors.name)
+        self.program.wait_for(SCREEN_BEFORE[0])
+        if destination == "locked records":
+            fcntl.flock(self.saved, fcntl.LOCK_EX)
+        for at in range(frozen_at):
+            self.program.press(KEYS[at], then=SCREEN_BEFORE[at + 1])
+        self.program.freeze()
+        os.write(self.program.keyboard, "".join(KEYS[frozen_at:]).encode())
+        time.sleep(2)
+
+    def outcome(self):
+        return self.saved.read(), self.errors.read().count(RECORD)
 
 
-def goes_on_after_thaw(destination):
-    program, saved, errors = confirm_while_frozen(destination)
-    program.freeze(False)
-    program.wait_for("Printed 9333")
-    assert program.quit() == 0
-    assert (open(saved).read(), open(errors).read()) == (RECORD, "")
+def saves_or_shows(destination, frozen_at, ending_signal):
+    run = Run(destination, frozen_at)
+    run.program.process.send_signal(ending_signal)
+    assert run.program.process.wait(60) == -ending_signal
+    outcome = run.outcome()
+    assert outcome == ((RECORD, 0) if CAN_SAVE[destination] else ("", 1)), outcome
 
 
-with ProcessPoolExecutor(8, get_context("fork")) as pool:
-    checks = []
-    for destination in ("records", "output"):
-        checks.append(pool.submit(goes_on_after_thaw, destination))
-        for ending_signal in (signal.SIGTERM, signal.SIGHUP):
-            checks.append(pool.submit(saves_despite_signal, destination, ending_signal))
+def goes_on_after_thaw(destination, frozen_at):
+    run = Run(destination, frozen_at)
+    run.program.freeze(False)
+    drawn = run.program.wait_for("Printed 9333")
+    assert run.program.quit() == 0
+    if destination == "terminal":
+        assert outside_screen(drawn) == RECORD.replace("\n", "\r\n"), drawn
+    else:
+        assert run.outcome() == (RECORD, 0)
 
-for check in checks:
-    check.result()
+
+cases = [(saves_or_shows, place, at, signal.SIGTERM) for place in CAN_SAVE for at in range(AT_RECORD + 1)]
+cases += [(saves_or_shows, place, AT_RECORD, signal.SIGHUP) for place in CAN_SAVE]
+cases += [(goes_on_after_thaw, place, at) for place in ("records", "output", "terminal") for at in (0, AT_RECORD)]
+
+# The cases mostly wait, so they run side by side.
+with ProcessPoolExecutor(16, get_context("fork")) as pool:
+    checks = [pool.submit(*case) for case in cases]
+
+failures = [(case[1:], check.exception()) for case, check in zip(cases, checks) if check.exception()]
+assert not failures, f"{len(failures)} of {len(cases)} cases failed: {failures}"

@@ -27,6 +27,12 @@ def write_classification(folder, **rows):
             csv.writer(file).writerows([header, *rows.get(name, [])])
 
 
+def outside_screen(drawn):
+    """Returns the text that stays on the terminal, of output that begins while the screen is open."""
+    kept = b"".join(part.split(b"\x1b[?1049h")[0] for part in drawn.split(b"\x1b[?1049l")[1:])
+    return re.sub(rb"\x1b\[[0-?]*[ -/]*[@-~]", b"", kept).decode()
+
+
 class Program:
     def __init__(self, *arguments, output=None, errors=None, max_file_size=None):
         """Standard output and standard error go to the files named, or else to the terminal."""
@@ -70,6 +76,7 @@ class Program:
             more = self.read()
             assert more, f"it ended without showing {text!r}: {drawn!r}"
             drawn += more
+        return drawn
 
     def press(self, keys, then):
         os.write(self.keyboard, keys.encode())
