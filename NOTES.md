@@ -64,5 +64,6 @@
 - If FILE isn't empty and doesn't end with a blank line, the next record comes after `CUT OFF: the record above isn't whole.` on a line of its own, and a blank line. A blank line may end in CR LF, but can't have spaces.
 - Several runs may add to one FILE. They take turns, a record at a time.
 - If a record can't be written, it's shown on standard error and the program stops. Whatever part of it reached FILE is taken out again, if the disk allows.
+- A terminal that takes no output holds up neither the keys nor a record, unless the record is for that terminal. The program waits for it before it ends, but only for a second after a signal.
 - A record waits for a slow reader or for its turn at FILE, but only for a second more after Ctrl-C or a signal.
 - The program exits with 0 after Ctrl-Q, 130 after Ctrl-C, 2 for a command line that it can't parse, and 1 for any other failure, including an unknown region.

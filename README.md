@@ -73,6 +73,8 @@ After a disk has reported an error, go on with a new FILE. If the failed record 
 
 Without `--records`, they go to standard output, which promises less. "Printed" then only means that the system has taken the record, so with `>> coded.txt` a power cut can still lose it. A record that can't be finished is shown whole on standard error, but its beginning stays in the output, unmarked, and the next run's first record joins it.
 
+Either way, a terminal that stops taking output doesn't lose a record that you confirm. It's saved all the same. If it was meant for that terminal, it waits, and is shown on standard error if a signal stops the program.
+
 ## A classification
 It's six CSV files in UTF-8, each with a header. All but codes.csv may have no other rows. A mistake stops the program, which names the file and the line.
 
@@ -110,7 +112,7 @@ These hold for any classification once it's loaded. What was *heard* means the t
 These are only tested:
 
 - **The screen and the keys.** That includes comparing features, Esc, and that only `p` confirms a record.
-- **That a record survives trouble,** such as a signal, a stalled reader, a failing terminal or disk, a kill, a power cut or two runs at once. So are when "Printed" shows, which files get a CUT OFF line, and the exit code. Most of these tests use a simulated machine.
+- **That a record survives trouble,** such as a signal, a stalled reader, a frozen or failing terminal, a failing disk, a kill, a power cut or two runs at once. So are when "Printed" shows, which files get a CUT OFF line, and the exit code. Most of these tests use a simulated machine.
 - **Loading.** That what's loaded is what the files say, a row to a line, that mistakes other than the encoding are found, and that any mistake is reported.
 - **Reading what you type.** Splitting text into words without case or accents, picking out stems and fillers, and finding a typed code or the region that `--region` names.
 - **The rest of the list.** Which partly heard phrases count, and any order that isn't given above, such as how high an excluded added code goes, or the order after a visit to the tree.
@@ -127,6 +129,7 @@ The proofs don't rule out a crash or a hang. A few things are checked as the pro
 | search, inquiry, record | One search, one person's route to a code, and what's printed |
 | slips, vocabulary, suggestions | How far apart two words are, the known words near a typed one, and what's suggested |
 | app, view, browser_view, comparison_view, suggestion_view, lookup_view | The interface's state, its screens and its keys |
+| backlog | The screen's output that the terminal hasn't taken yet |
 | main | The command line, the terminal, standard output and the file of records |
 
-The scripts in test/ type into the built program. Two stop it while its output is stalled, and one kills it and fills its file of records. Another uses 11,110 codes and 100,000 phrases, which load in about a quarter of a second, and checks that twelve words and their suggestions take under half a second.
+The scripts in test/ type into the built program. Two stop it while its output is stalled, one freezes its terminal, and one kills it and fills its file of records. Another uses 11,110 codes and 100,000 phrases, which load in about a quarter of a second, and checks that twelve words and their suggestions take under half a second.

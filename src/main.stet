@@ -10,6 +10,7 @@ import tasks
 import terminal
 import extra/term_ui as ui
 import ./app { App }
+import ./backlog { Backlog, Unsent }
 import ./classification { Classification }
 import ./inquiry { Record }
 import ./record
@@ -33,6 +34,9 @@ const time_to_stop = 10s
 
 // How long a record then waits for a slow reader, or for its turn at the file.
 const last_wait = 1s
+
+// How long a record waits for the terminal to close the screen.
+const time_to_close = 100ms
 
 type Failure { message: LogLine }
 
@@ -68,7 +72,21 @@ fn check_records(path: Path) {
 // Takes over the terminal, runs the view until it ends, and then puts the terminal back. The screen
 // doesn't use standard output, which may be a file of records.
 fn run_on_screen(edit state: App, book: Classification) -> ui.Ending {
-  (ending, _) = terminal.take_over_output(() => {
+  terminal.take_over_output(() => {
+    ending = with Stdin = backlog.ScreenInput {}, Terminal = backlog.ScreenModes {} {
+      run_view(edit state, book)
+    }
+
+    _ = tasks.limit_waits(time_to_close, backlog.send)
+    _ = Terminal.set_input_mode(:normal)
+    ending
+  }) catch e {
+    fail Failure { message: "can't use the terminal: {e}" }
+  }
+}
+
+fn run_view(edit state: App, book: Classification) -> ui.Ending {
+  (ending, _) = with Stdout = backlog.ScreenOutput {} {
     terminal.full_screen(time_to_stop, screen => with ScreenIo = screen.io() {
       // Keys that follow a confirmation are for the next person's screen, and Esc is a key of its
       // own, however soon the next one comes.
@@ -77,11 +95,17 @@ fn run_on_screen(edit state: App, book: Classification) -> ui.Ending {
         view.show(edit draft, book)
       })
     })
-  }) catch e {
-    fail Failure { message: "can't use the terminal: {e}" }
   }
 
   ending
+}
+
+// Lets the terminal catch up before the program ends. After a signal, it gets one more try.
+fn release_terminal() {
+  terminal.take_over_output(() => {
+    if not backlog.send() { _ = tasks.uncanceled(last_wait, backlog.send) }
+    _ = Terminal.set_input_mode(:normal)
+  }) catch terminal.NoTerminal(_) {}
 }
 
 // How many bytes may have reached standard output. A write that failed counts in full.
@@ -197,7 +221,10 @@ fn interview(edit state: App, book: Classification, records: Path?) -> ui.Ending
   loop {
     ending = run_on_screen(edit state, book)
     finished = state.take_confirmed() else return ending
-    print_record(finished, book, records)
+    with Stdout = backlog.RecordOutput {}, Stderr = backlog.RecordErrors {} {
+      print_record(finished, book, records)
+    }
+
     if ending is :interrupted or tasks.is_canceled() { return ending }
     remark = if finished.is_complete { "" } else { " (incomplete)" }
     state.notice = "Printed {record.code_name(finished, book)}{remark}"
@@ -206,18 +233,24 @@ fn interview(edit state: App, book: Classification, records: Path?) -> ui.Ending
 
 fn run(options: Options) -> ui.Ending {
   claim before interview(_, _, destination) { identical(destination, options.records?.path()) }
-  claim never uses Stdout except [interview]
+  claim never uses Stdout except [interview, release_terminal]
   claim never uses files except [files.read, io.open_appender, interview]
 
   book = load(options.folder.path())
   var state = App.new(book, named_region(options, book))
   records = options.records?.path()
   if records is some(path) { check_records(path) }
-  (ending, received) = sockets.until_signal(
-    [:int, :term, :hup, :quit],
-    time_to_stop,
-    () => interview(edit state, book, records),
-  )
+  (ending, received) = sockets.until_signal([:int, :term, :hup, :quit], time_to_stop, () => {
+    with Unsent = Backlog {} {
+      last = interview(edit state, book, records) catch e {
+        release_terminal()
+        fail e
+      }
+
+      release_terminal()
+      last
+    }
+  })
 
   // If a signal stopped the program, it exits by that signal once main has returned.
   signal = received else return ending

@@ -51,6 +51,7 @@ class Run:
             fcntl.flock(self.saved, fcntl.LOCK_EX)
         for at in range(frozen_at):
             self.program.press(KEYS[at], then=SCREEN_BEFORE[at + 1])
+        self.program.settle()
         self.program.freeze()
         os.write(self.program.keyboard, "".join(KEYS[frozen_at:]).encode())
         time.sleep(2)
@@ -78,9 +79,22 @@ def goes_on_after_thaw(destination, frozen_at):
         assert run.outcome() == (RECORD, 0)
 
 
+def saves_with_full_buffer(padding):
+    """The terminal isn't read, so it fills up in the middle of a frame that `padding` shifts."""
+    saved = f"full-{padding}.txt"
+    program = Program("book", "--region", "Lakes", output=saved, errors=os.devnull, rows=50, columns=160)
+    program.wait_for(SCREEN_BEFORE[0])
+    os.write(program.keyboard, b"x\x7f" * padding + b"porter\r\r" + b"\x1b\r" * 40 + b"p")
+    time.sleep(2)
+    program.process.terminate()
+    assert program.process.wait(60) == -signal.SIGTERM
+    assert open(saved).read() == RECORD
+
+
 cases = [(saves_or_shows, place, at, signal.SIGTERM) for place in CAN_SAVE for at in range(AT_RECORD + 1)]
 cases += [(saves_or_shows, place, AT_RECORD, signal.SIGHUP) for place in CAN_SAVE]
 cases += [(goes_on_after_thaw, place, at) for place in ("records", "output", "terminal") for at in (0, AT_RECORD)]
+cases += [(saves_with_full_buffer, padding) for padding in range(12)]
 
 # The cases mostly wait, so they run side by side.
 with ProcessPoolExecutor(16, get_context("fork")) as pool:

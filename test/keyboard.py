@@ -34,7 +34,7 @@ def outside_screen(drawn):
 
 
 class Program:
-    def __init__(self, *arguments, output=None, errors=None, max_file_size=None):
+    def __init__(self, *arguments, output=None, errors=None, max_file_size=None, rows=24, columns=80):
         """Standard output and standard error go to the files named, or else to the terminal."""
 
         def set_up():
@@ -43,7 +43,7 @@ class Program:
                 resource.setrlimit(resource.RLIMIT_FSIZE, (max_file_size, max_file_size))
 
         self.keyboard, terminal = pty.openpty()
-        fcntl.ioctl(terminal, termios.TIOCSWINSZ, struct.pack("4H", 24, 80, 0, 0))
+        fcntl.ioctl(terminal, termios.TIOCSWINSZ, struct.pack("4H", rows, columns, 0, 0))
         self.terminal_name = os.ttyname(terminal)
         with open(output or os.dup(terminal), "ab") as records, open(errors or os.dup(terminal), "ab") as messages:
             self.process = subprocess.Popen(
@@ -61,6 +61,11 @@ class Program:
         terminal = os.open(self.terminal_name, os.O_RDWR | os.O_NOCTTY)
         termios.tcflow(terminal, termios.TCOOFF if is_frozen else termios.TCOON)
         os.close(terminal)
+
+    def settle(self):
+        """Reads until the program has stopped drawing."""
+        while select.select([self.keyboard], [], [], 0.3)[0] and self.read():
+            pass
 
     def read(self):
         assert select.select([self.keyboard], [], [], 60)[0], "the program has gone quiet"
