@@ -42,6 +42,7 @@ class Program:
             if max_file_size is not None:
                 resource.setrlimit(resource.RLIMIT_FSIZE, (max_file_size, max_file_size))
 
+        self.drawn = bytearray()
         self.keyboard, terminal = pty.openpty()
         fcntl.ioctl(terminal, termios.TIOCSWINSZ, struct.pack("4H", rows, columns, 0, 0))
         self.terminal_name = os.ttyname(terminal)
@@ -70,9 +71,16 @@ class Program:
     def read(self):
         assert select.select([self.keyboard], [], [], 60)[0], "the program has gone quiet"
         try:
-            return os.read(self.keyboard, 65536)
+            more = os.read(self.keyboard, 65536)
         except OSError:
             return b""  # On Linux, this is how a read says that the program has closed the terminal.
+        self.drawn += more
+        return more
+
+    def pasted(self, text):
+        """Returns what a terminal would send for a paste, which it marks only while it's asked to."""
+        is_marked = self.drawn.rfind(b"\x1b[?2004h") > self.drawn.rfind(b"\x1b[?2004l")
+        return f"\x1b[200~{text}\x1b[201~" if is_marked else text
 
     def wait_for(self, text):
         # The program may move the cursor over a space, so spaces aren't compared.
