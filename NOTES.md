@@ -20,6 +20,7 @@
 14. My record keeps my first words, and shows every correction that I took.
 15. Adding a code never takes a candidate away, or lists one twice.
 16. My record shows every code that I looked up.
+17. The same keys give the same records, however long saving takes.
 
 ## Other rules
 - A code is a candidate if all the words of one of its phrases were heard. Part of a phrase counts only if no phrase has more of the words, and no whole one has as many.
@@ -66,4 +67,5 @@
 - If a record can't be written, it's shown on standard error and the program stops. Whatever part of it reached FILE is taken out again, if the disk allows.
 - A terminal that takes no output holds up neither the keys nor a record, unless the record is for that terminal. The program waits for it before it ends, but only for a second after a signal.
 - A record waits for a slow reader or for its turn at FILE, but only for a second more after Ctrl-C or a signal.
+- Keys and pastes during that wait aren't shown. They act, in order, once the record is saved, and that includes those before a Ctrl-C. They're dropped if the record can't be saved, or a signal stops the program first.
 - The program exits with 0 after Ctrl-Q, 130 after Ctrl-C, 2 for a command line that it can't parse, and 1 for any other failure, including an unknown region.

@@ -75,6 +75,8 @@ Without `--records`, they go to standard output, which promises less. "Printed" 
 
 Either way, a terminal that stops taking output doesn't lose a record that you confirm. It's saved all the same. If it was meant for that terminal, it waits, and is shown on standard error if a signal stops the program.
 
+You can go on typing while a record waits for a slow reader, or for another run's turn at FILE. Each key then does what it would have done after "Printed", so Ctrl-Q waits for the record too. Ctrl-C gives the record one more second, and then shows it on standard error.
+
 ## A classification
 It's six CSV files in UTF-8, each with a header. All but codes.csv may have no other rows. A mistake stops the program, which names the file and the line.
 
@@ -130,6 +132,7 @@ The proofs don't rule out a crash or a hang. A few things are checked as the pro
 | slips, vocabulary, suggestions | How far apart two words are, the known words near a typed one, and what's suggested |
 | app, view, browser_view, comparison_view, suggestion_view, lookup_view | The interface's state, its screens and its keys |
 | backlog | The screen's output that the terminal hasn't taken yet |
+| type_ahead | The keys that are pressed while a record is being saved |
 | main | The command line, the terminal, standard output and the file of records |
 
-The scripts in test/ type into the built program. Two stop it while its output is stalled, one freezes its terminal, and one kills it and fills its file of records. Another uses 11,110 codes and 100,000 phrases, which load in about a quarter of a second, and checks that twelve words and their suggestions take under half a second.
+The scripts in test/ type into the built program. Two stop it while its output is stalled, one freezes its terminal, one types while a record waits, and one kills it and fills its file of records. Another uses 11,110 codes and 100,000 phrases, which load in about a quarter of a second, and checks that twelve words and their suggestions take under half a second.

@@ -81,7 +81,7 @@ pub ScreenModes is Terminal {
         Stdout.write(Unsent.take_all())
         _ = Stdout.flush()
       }
-      // The screen is only closed once the backlog is sent, so main puts the mode back after that.
+      // The terminal stays raw between screens, and main puts it back at the end.
       else => return :done(:full_screen)
     }
 
@@ -97,8 +97,15 @@ pub RecordOutput is Stdout {
   forward write, flush
 
   fn write_unbuffered(self, data: [u8], more_ms: Int) -> Stdout.write_unbuffered {
-    if Terminal.is_terminal(:output) and not send() { return :canceled }
-    Stdout.write_unbuffered(data, more_ms)
+    if not Terminal.is_terminal(:output) { return Stdout.write_unbuffered(data, more_ms) }
+    if not send() { return :canceled }
+
+    // A raw terminal needs a CR before each LF. A record has none of its own.
+    lines = data.replace("\n", "\r\n")
+    outcome = Stdout.write_unbuffered(lines, more_ms)
+    :torn(size) = outcome else return outcome
+    sent = lines[..size].count(byte => byte != '\r')
+    if sent == 0 { :canceled } else { :torn(sent) }
   }
 }
 
@@ -108,6 +115,9 @@ pub data RecordErrors {}
 pub RecordErrors is Stderr {
   fn write(self, bytes: [u8]) -> Stderr.write {
     if not Terminal.is_terminal(:error) { return Stderr.write(bytes) }
+
+    // The program is about to stop, so no more keys are wanted.
+    _ = Terminal.set_input_mode(:normal)
     Stderr.write(concat([Unsent.take_all(), bytes]))
   }
 }

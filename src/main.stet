@@ -16,6 +16,7 @@ import ./inquiry { Record }
 import ./record
 import ./sheet
 import ./synonyms { Region }
+import ./type_ahead { TypeAhead, Typed }
 import ./view
 
 // Finds the census code for a person's own words for their work, in the classification in FOLDER.
@@ -37,6 +38,10 @@ const last_wait = 1s
 
 // How long a record waits for the terminal to close the screen.
 const time_to_close = 100ms
+
+// These ask a terminal to mark where a paste begins and ends, and to stop that.
+const mark_pastes = "\x1b[?2004h"
+const stop_marking_pastes = "\x1b[?2004l"
 
 type Failure { message: LogLine }
 
@@ -69,16 +74,17 @@ fn check_records(path: Path) {
   _ = io.open_appender(path) catch e { fail Failure { message: "can't add records to {e}" } }
 }
 
-// Takes over the terminal, runs the view until it ends, and then puts the terminal back. The screen
-// doesn't use standard output, which may be a file of records.
+// Opens the screen, runs the view until it ends, and closes the screen. The terminal stays raw
+// until `release_terminal`. The screen doesn't use standard output, which may be a file of records.
 fn run_on_screen(edit state: App, book: Classification) -> ui.Ending {
   terminal.take_over_output(() => {
     ending = with Stdin = backlog.ScreenInput {}, Terminal = backlog.ScreenModes {} {
       run_view(edit state, book)
     }
 
+    // A line break that's pasted before the next screen opens mustn't become Enter.
+    Unsent.add(mark_pastes)
     _ = tasks.limit_waits(time_to_close, backlog.send)
-    _ = Terminal.set_input_mode(:normal)
     ending
   }) catch e {
     fail Failure { message: "can't use the terminal: {e}" }
@@ -100,8 +106,11 @@ fn run_view(edit state: App, book: Classification) -> ui.Ending {
   ending
 }
 
-// Lets the terminal catch up before the program ends. After a signal, it gets one more try.
+// Lets the terminal catch up, and puts it back as it was. After a signal, it gets one more try.
 fn release_terminal() {
+  // Ctrl-C during a save ends the program by the signal that a raw terminal doesn't send.
+  if Typed.was_interrupted() { Signals.exit_with_signal(:int) }
+  Unsent.add(stop_marking_pastes)
   terminal.take_over_output(() => {
     if not backlog.send() { _ = tasks.uncanceled(last_wait, backlog.send) }
     _ = Terminal.set_input_mode(:normal)
@@ -219,10 +228,10 @@ fn interview(edit state: App, book: Classification, records: Path?) -> ui.Ending
   claim never uses files except [print_record]
 
   loop {
-    ending = run_on_screen(edit state, book)
+    ending = with Stdin = type_ahead.Replay {} { run_on_screen(edit state, book) }
     finished = state.take_confirmed() else return ending
     with Stdout = backlog.RecordOutput {}, Stderr = backlog.RecordErrors {} {
-      print_record(finished, book, records)
+      type_ahead.collect_during(() => print_record(finished, book, records))
     }
 
     if ending is :interrupted or tasks.is_canceled() { return ending }
@@ -241,7 +250,7 @@ fn run(options: Options) -> ui.Ending {
   records = options.records?.path()
   if records is some(path) { check_records(path) }
   (ending, received) = sockets.until_signal([:int, :term, :hup, :quit], time_to_stop, () => {
-    with Unsent = Backlog {} {
+    with Unsent = Backlog {}, Typed = TypeAhead {} {
       last = interview(edit state, book, records) catch e {
         release_terminal()
         fail e

@@ -24,7 +24,7 @@ with Env = FakeEnv { vars: Map(), arguments: ["sample", "--region", "lakes"] },
   Stderr = FakeStderr {},
   Stdin = FakeStdin { input: [], stays_open: true },
   Stdout, Console = FakeStdout.new(),
-  Terminal = FakeTerminal.new()
+  Terminal = FakeTerminal { has_piped_output: true }
 
 // Returns the records that were written outside the screen.
 fn printed() -> List<Text> {
@@ -319,4 +319,73 @@ test "a file is marked just if its last line isn't blank, wherever it was cut" {
   }
 
   expect Fs.files["day.txt"] == concat([held, between, "next\n\n"])
+}
+
+// Runs the program, while another run has its turn at day.txt from 1 s until `turn_ends`.
+fn main_with_turn_until(turn_ends: Duration) -> u8 {
+  record_to("day.txt")
+  (exit_code, _) = tasks.all(
+    () => main(),
+    () => {
+      _ = tasks.sleep(1s)
+      _turn = io.open_appender("day.txt")
+      _ = tasks.sleep(turn_ends - 1s)
+    },
+  )
+
+  exit_code
+}
+
+test "the terminal stays raw from the first screen to the last" {
+  run_as_written()
+  Stdin.after(2s, "pilot\r\rp")
+  Stdin.after(3s, "porter\r\rp{quit}")
+  expect main_with_turn_until(5s) == 0 and day_file() == record_of("pilot") + record_of("porter")
+  var modes = Terminal.set_input_mode.calls.map(call => call.args.mode)
+  modes.dedup()
+  expect modes == [:full_screen, :normal]
+}
+
+test "Ctrl-C gives a waiting record one more second, whatever was pressed before it" {
+  run_as_written()
+  Stdin.after(2s, "pilot\r\rp")
+  Stdin.after(3s, each("", "porter", "\x1b", quit) + "\x03")
+  Stdin.after(3300ms, "\x03")
+  is_brief = each(false, true)
+  _ = main_with_turn_until(if is_brief { 3500ms } else { 5s })
+  outcome = (day_file(), Stderr.bytes.utf8_lossy())
+  expect outcome == if is_brief { (record_of("pilot"), "") } else { ("", record_of("pilot")) }
+  expect Signals.exit_signal == :int and Terminal.mode is :normal
+}
+
+test "the keys before Ctrl-C give the same records, whether or not the first had to wait" {
+  run_as_written()
+  Stdin.after(2s, "pilot\r\rpporter\r\rp\x03cook\r\rp")
+  expect main_with_turn_until(each(1500ms, 2500ms)) == 130
+  expect day_file() == record_of("pilot") + record_of("porter")
+}
+
+test "a record goes on waiting for its turn if the input ends" {
+  run_as_written()
+  Stdin.stays_open = false
+  Stdin.after(2s, "pilot\r\rp")
+  expect main_with_turn_until(1m) == 130 and day_file() == record_of("pilot")
+}
+
+test "on a raw terminal, a record follows the screen's output and goes on where it was cut" {
+  run_as_written()
+  Terminal.has_piped_output = false
+  with Unsent = Backlog {}, Stdout = backlog.RecordOutput {} {
+    Unsent.add("closed ")
+    write_despite_signal("ab\n\n")
+  }
+
+  expect Stdout.out == "closed ab\r\n\r\n".bytes
+
+  // A CR whose LF didn't follow is sent again.
+  (cut, rest) = each((1, "b\r\n\r\n"), (2, "\r\n\r\n"), (3, "\r\n\r\n"), (4, "\r\n"), (5, "\r\n"))
+  Stdout.out = []
+  Stdout.write_unbuffered.answer_next(:torn(cut))
+  with Unsent = Backlog {}, Stdout = backlog.RecordOutput {} { write_despite_signal("ab\n\n") }
+  expect Stdout.out == rest.bytes
 }
