@@ -106,7 +106,7 @@ These hold for any classification once it's loaded. What was *heard* means the t
 4. **The fallback** is the nearest category that holds the marked candidates, or all of them if fewer than two are marked. It's "no code" if they share no category, or the list is empty. Only a lone candidate has no fallback. No mark is left on a code that isn't in the list.
 5. **Incomplete codes.** A fallback is always incomplete, and a chosen code is incomplete exactly when it has narrower codes. The record says which it is.
 6. **The record** has the code, your first words and a numbered line for each step that you took, in order. A search's line has its words, a lookup's has its code and title, and a correction's has both spellings. Nothing that you do later changes the first words or an earlier step. Control characters are replaced.
-7. **Printing.** Confirming takes the record that was proposed. Once the screen has handed it over, it's either written or shown whole on standard error. With `--records`, it's added to the file once and synced to the disk. On standard output, no byte of it is written twice. Nothing else is written to a file or, apart from the screen, to standard output.
+7. **Printing.** Confirming takes the record that was proposed. Once the screen has handed it over, it's either written or shown whole on standard error. With `--records`, it's added to the file once and synced to the disk. If standard output is a file or a pipe, no byte of it is written there twice. Writing it to the terminal itself is only tested. Nothing else is written to a file or, apart from the screen, to standard output.
 8. **Mistakes.** A file that isn't UTF-8 is a mistake, at its first line that isn't.
 9. **Suggestions.** Opening their list changes nothing else. Taking one offers the same candidates, in the same order, as a fresh search for the corrected words.
 10. **Added codes.** Adding a code takes no match away, and the matches never list a code twice. The code is selected, and is at the top unless a matching note excludes it. The marks are dropped, and the words aren't searched again. The code is still among the matches after a visit to the tree, and a new search forgets it. A blank or an unknown code leaves the list and the route as they were.

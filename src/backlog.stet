@@ -97,6 +97,11 @@ pub RecordOutput is Stdout {
   forward write, flush
 
   fn write_unbuffered(self, data: [u8], more_ms: Int) -> Stdout.write_unbuffered {
+    // A file or a pipe gets just the record's bytes, and its own answer is passed back.
+    claim if Terminal.is_terminal(:output) returned false {
+      Stdout.write_unbuffered.calls is [only] and only.args.data == data and only.result == result
+    }
+
     if not Terminal.is_terminal(:output) { return Stdout.write_unbuffered(data, more_ms) }
     if not send() { return :canceled }
 
