@@ -1,7 +1,7 @@
 # Notes
 
 ## Open questions
-- Should an added code go to the top even if a matching note excludes it? The ticket puts every added code there, but that would break rule 1, so the rule is kept. With `fishing for the family`, adding 6223 gives 6340, 6223, 6222, with 6223 selected.
+- Is Ctrl-\ a key or a signal while a record waits? The ticket says that every key does what it would after "Printed", and that signals are as before. It's read as a key, so it does nothing, and Ctrl-Z suspends only once the record is saved. A QUIT that's sent by `kill` stops the program.
 
 ## Rules that must always hold
 1. When a note matches what I typed, its destination is offered, above the category that excludes it and above every code in that category.
@@ -9,10 +9,10 @@
 3. When I can't tell candidates apart, I get the nearest group that holds them all.
 4. A fallback, or any code that has narrower ones, is marked incomplete.
 5. My choice prints with the words that I first typed, and every step that I took.
-6. A choice that I confirmed is never lost in silence, and nothing prints that I didn't confirm.
+6. A choice that I confirmed is never lost in silence or saved twice, and nothing prints that I didn't confirm.
 7. A classification with a mistake in it is refused with the file and the line, and is never half loaded.
 8. No row of a classification is ever taken as part of another row.
-9. All of a region's synonyms apply in it, or the classification is refused.
+9. All of a region's synonyms apply in it, or the classification is refused with the file and the line.
 10. No byte of a record is written twice. A record that can't be finished is shown whole on standard error.
 11. With `--records`, a record that showed "Printed" is in the file, whole and once, whatever happens next, and what the file already held never changes.
 12. A suggestion changes nothing until I take it, and then I'm offered exactly what typing those words would have offered.

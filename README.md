@@ -97,6 +97,12 @@ Case, accents and punctuation don't count in the words that are matched, and nei
 
 Regions' names that differ only in case or spacing are one region, which is shown and printed as the file first spells it. A name that has the same words as an earlier row's, but other accents or punctuation, is a mistake at the later row. `--region` ignores case, spacing, accents and punctuation, and only needs the same words.
 
+## Limits
+- Another form of a word can miss a note. `fishing for families` doesn't match the note on "family". The word is listed as unused, but nothing is suggested.
+- A file that's cut short can still load, if what's left of it is sound.
+- A classification's file that's a link to outside its folder is refused. A link to the whole folder works.
+- With standard output redirected, a terminal that freezes at the very instant of a write holds the program up until it resumes. A signal before then would lose a record that's not yet saved. `--records` with no redirection doesn't have this gap.
+
 ## What's proved
 These hold for any classification once it's loaded. What was *heard* means the typed words, along with the meanings of any of the region's local names among them. NOTES.md has the full rules.
 
@@ -113,13 +119,13 @@ These hold for any classification once it's loaded. What was *heard* means the t
 
 These are only tested:
 
-- **The screen and the keys.** That includes comparing features, Esc, and that only `p` confirms a record.
+- **The screen and the keys.** That includes comparing features, Esc, keys that are pressed while a record waits, and that only `p` confirms a record.
 - **That a record survives trouble,** such as a signal, a stalled reader, a frozen or failing terminal, a failing disk, a kill, a power cut or two runs at once. So are when "Printed" shows, which files get a CUT OFF line, and the exit code. Most of these tests use a simulated machine.
 - **Loading.** That what's loaded is what the files say, a row to a line, that mistakes other than the encoding are found, and that any mistake is reported.
 - **Reading what you type.** Splitting text into words without case or accents, picking out stems and fillers, and finding a typed code or the region that `--region` names.
 - **The rest of the list.** Which partly heard phrases count, and any order that isn't given above, such as how high an excluded added code goes, or the order after a visit to the tree.
 - **What's suggested.** Which words are unused, the suggestions with their order, destinations and warning, and replacing the word in your text.
-- **The rest of the record.** Its region, its lines about local names, notes and the decision, and the other steps' wording.
+- **The rest of the record.** Its region, its lines about local names, notes and the decision, and the other steps' wording. The one exception is that the sentence for choosing a group is proved to have "which has narrower codes" straight after the title.
 
 The proofs don't rule out a crash or a hang. A few things are checked as the program runs, and would stop it if they failed, such as that the notes can be put in order. Tests with generated inputs compare the tree, word matching, ranking, the notes' order, an added code's place, the suggestions and the keys with plain models.
 
