@@ -82,7 +82,7 @@ pub ScreenModes is Terminal {
         _ = Stdout.flush()
       }
       // The terminal stays raw between screens, and main puts it back at the end.
-      else => return :done(:full_screen)
+      else => return :done(mode)
     }
 
     Terminal.set_input_mode(mode)

@@ -39,7 +39,8 @@ const last_wait = 1s
 // How long a record waits for the terminal to close the screen.
 const time_to_close = 100ms
 
-// These ask a terminal to mark where a paste begins and ends, and to stop that.
+// These ask a terminal to mark where a paste begins and ends, and to stop that. A screen does both
+// itself, so they're only needed between two.
 const mark_pastes = "\x1b[?2004h"
 const stop_marking_pastes = "\x1b[?2004l"
 
@@ -83,7 +84,7 @@ fn run_on_screen(edit state: App, book: Classification) -> ui.Ending {
     }
 
     // A line break that's pasted before the next screen opens mustn't become Enter.
-    Unsent.add(mark_pastes)
+    if state.confirmed is not none { Unsent.add(mark_pastes) }
     _ = tasks.limit_waits(time_to_close, backlog.send)
     ending
   }) catch e {
@@ -108,9 +109,10 @@ fn run_view(edit state: App, book: Classification) -> ui.Ending {
 
 // Lets the terminal catch up, and puts it back as it was. After a signal, it gets one more try.
 fn release_terminal() {
+  claim never uses Stdout except [backlog.send]
+
   // Ctrl-C during a save ends the program by the signal that a raw terminal doesn't send.
   if Typed.was_interrupted() { Signals.exit_with_signal(:int) }
-  Unsent.add(stop_marking_pastes)
   terminal.take_over_output(() => {
     if not backlog.send() { _ = tasks.uncanceled(last_wait, backlog.send) }
     _ = Terminal.set_input_mode(:normal)
@@ -231,10 +233,17 @@ fn interview(edit state: App, book: Classification, records: Path?) -> ui.Ending
     ending = with Stdin = type_ahead.Replay {} { run_on_screen(edit state, book) }
     finished = state.take_confirmed() else return ending
     with Stdout = backlog.RecordOutput {}, Stderr = backlog.RecordErrors {} {
-      type_ahead.collect_during(() => print_record(finished, book, records))
+      type_ahead.collect_during(() => print_record(finished, book, records)) catch e {
+        Unsent.add(stop_marking_pastes)
+        fail e
+      }
     }
 
-    if ending is :interrupted or tasks.is_canceled() { return ending }
+    if ending is :interrupted or tasks.is_canceled() {
+      Unsent.add(stop_marking_pastes)
+      return ending
+    }
+
     remark = if finished.is_complete { "" } else { " (incomplete)" }
     state.notice = "Printed {record.code_name(finished, book)}{remark}"
   }

@@ -389,3 +389,29 @@ test "on a raw terminal, a record follows the screen's output and goes on where 
   with Unsent = Backlog {}, Stdout = backlog.RecordOutput {} { write_despite_signal("ab\n\n") }
   expect Stdout.out == rest.bytes
 }
+
+test "the terminal stops marking pastes, however a wait ends" {
+  run_as_written()
+  Stdin.after(2s, "pilot\r\rp")
+  if each(false, true) { Signals.after(3s, :term) } else { Stdin.after(3s, each(quit, "\x03")) }
+  _ = main_with_turn_until(each(3500ms, 5s))
+  expect Stdout.out.utf8_lossy().split_text(mark_pastes).last() is some(rest)
+    and rest.contains(stop_marking_pastes)
+}
+
+test "a program that's killed in the background leaves the shell's screen alone" {
+  run_as_written()
+  Signals.after(3s, :term)
+  _ = tasks.all(
+    () => main(),
+    () => {
+      // In the background, the terminal is in its normal mode and can't be taken back.
+      _ = tasks.sleep(2s)
+      Terminal.set_input_mode.answer_next(:failed(:busy))
+      Terminal.mode = :normal
+      Stdout.out = []
+    },
+  )
+
+  expect not Stdout.out.contains("\x1b[?1049l") and not Stdout.out.contains(mark_pastes)
+}
