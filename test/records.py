@@ -1,35 +1,26 @@
 #!/usr/bin/env python3
 """Adds records to a file with the built program, which is killed and then runs out of room."""
-import os
-
-from keyboard import Program, write_classification
+from kit import PRINT_FIRST, Program, start, write_classification
 
 write_classification("book", codes=[("1", "", "Pilots"), ("2", "", "Porters"), ("3", "", "Deckhands")])
 
-
-def start(*arguments, output="stdout.txt", **limits):
-    program = Program("book", *arguments, output=output, **limits)
-    program.wait_for("What work do they do?")
-    return program
-
-
-program = start(output="expected.txt")
-program.press("pilots\r\rpporters\r\rp", then="Printed 2")
+program = start("book", output="expected.txt")
+program.press(f"pilots{PRINT_FIRST}porters{PRINT_FIRST}", then="Printed 2")
 assert program.quit() == 0
 expected = open("expected.txt").read()
 
-program = start("--records", "day.txt")
-program.press("pilots\r\rp", then="Printed")
+program = start("book", "--records", "day.txt", output="stdout.txt")
+program.press(f"pilots{PRINT_FIRST}", then="Printed")
 program.process.kill()
 program.process.wait()
 
-program = start("--records", "day.txt")
-program.press("porters\r\rp", then="Printed")
+program = start("book", "--records", "day.txt", output="stdout.txt")
+program.press(f"porters{PRINT_FIRST}", then="Printed")
 assert program.quit() == 0
 assert open("day.txt").read() == expected
 
-program = start("--records", "day.txt", max_file_size=len(expected) + 40)
-os.write(program.keyboard, b"deckhands\r\rp")
+program = start("book", "--records", "day.txt", output="stdout.txt", max_file_size=len(expected) + 40)
+program.press(f"deckhands{PRINT_FIRST}")
 drawn = program.read_to_end()
 assert program.process.wait() == 1
 assert b"Code:    3 Deckhands\r\n" in drawn and b"Printed" not in drawn, drawn

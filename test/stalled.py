@@ -4,9 +4,7 @@ import os
 import signal
 import time
 
-from keyboard import Program, write_classification
-
-CLOSE_SCREEN = b"\x1b[?1049l"
+from kit import CHOOSE_FIRST, CTRL_C, start, write_classification
 
 write_classification("book", codes=[("1", "", "Pilots")])
 
@@ -21,15 +19,10 @@ except BlockingIOError:
 
 
 def stalled_program():
-    program = Program("book", output="printer")
-    program.wait_for("What work do they do?")
-    program.press("pilots\r\r", then="Print this record?")
-    os.write(program.keyboard, b"p")
-    drawn = b""
-    while CLOSE_SCREEN not in drawn:
-        more = program.read()
-        assert more, "it ended without closing the screen"
-        drawn += more
+    program = start("book", output="printer")
+    program.press(f"pilots{CHOOSE_FIRST}", then="Print this record?")
+    program.press("p")
+    program.wait_for_screen_to_close()
     time.sleep(0.5)
     return program
 
@@ -43,7 +36,7 @@ def expect_shown(program, ending_signal):
 for presses in (1, 2):
     program = stalled_program()
     for _ in range(presses):
-        os.write(program.keyboard, b"\x03")
+        program.press(CTRL_C)
         time.sleep(0.3)
     expect_shown(program, signal.SIGINT)
 

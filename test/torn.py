@@ -6,17 +6,17 @@ import select
 import signal
 import time
 
-from keyboard import Program, write_classification
+from kit import CHOOSE_FIRST, start, write_classification
 
 write_classification("book", codes=[("1", "", "Pilots")])
 story = "pilots " + " ".join(f"word{n}" for n in range(400))
 
 
 def confirm_story(output):
-    program = Program("book", output=output)
-    program.wait_for("What work do they do?")
-    program.press(f"\x1b[200~{story}\x1b[201~\r\r", then="Print this record?")
-    os.write(program.keyboard, b"p")
+    program = start("book", output=output)
+    program.paste(story)
+    program.press(CHOOSE_FIRST, then="Print this record?")
+    program.press("p")
     return program
 
 
