@@ -4,7 +4,7 @@ import os
 import signal
 import time
 
-from kit import BACKSPACE, CHOOSE_FIRST, DOWN, ENTER, ESC
+from kit import BACKSPACE, CHOOSE_FIRST, CTRL_C, DOWN, ENTER, ESC
 from kit import OutputFile, outside_screen, run_side_by_side, start, write_classification
 
 RECORD = """\
@@ -59,6 +59,14 @@ def saves_or_shows(destination, frozen_at, ending_signal):
     assert outcome == ((RECORD, 0) if CAN_SAVE[destination] else ("", 1)), outcome
 
 
+def ends_after_ctrl_c(destination):
+    """Ctrl-C is only a key here, but the program mustn't then wait for the terminal forever."""
+    program, saved, errors = confirm_while_frozen(destination, AT_RECORD)
+    program.press(CTRL_C)
+    assert program.process.wait(60) == -signal.SIGINT
+    assert saved.text() == "" and errors.text().count(RECORD) == 1
+
+
 def goes_on_after_thaw(destination, frozen_at):
     program, saved, errors = confirm_while_frozen(destination, frozen_at)
     program.freeze(False)
@@ -83,6 +91,7 @@ def saves_with_full_buffer(padding):
 
 cases = [(saves_or_shows, place, at, signal.SIGTERM) for place in CAN_SAVE for at in range(AT_RECORD + 1)]
 cases += [(saves_or_shows, place, AT_RECORD, signal.SIGHUP) for place in CAN_SAVE]
+cases += [(ends_after_ctrl_c, place) for place in ("locked records", "terminal")]
 cases += [(goes_on_after_thaw, place, at) for place in ("records", "output", "terminal") for at in (0, AT_RECORD)]
 cases += [(saves_with_full_buffer, padding) for padding in range(12)]
 run_side_by_side(cases)

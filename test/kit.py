@@ -25,6 +25,7 @@ PRINT_FIRST = CHOOSE_FIRST + "p"
 OPEN_SCREEN, CLOSE_SCREEN = b"\x1b[?1049h", b"\x1b[?1049l"
 MARK_PASTES, STOP_MARKING_PASTES = b"\x1b[?2004h", b"\x1b[?2004l"
 
+PROGRAM = os.environ["PROGRAM"]
 SAMPLE = os.path.join(os.path.dirname(os.path.abspath(__file__)), "..", "sample")
 
 HEADERS = {
@@ -88,7 +89,7 @@ class OutputFile:
 
 
 class Program:
-    def __init__(self, *arguments, output=None, errors=None, max_file_size=None, rows=24, columns=80):
+    def __init__(self, *arguments, command=PROGRAM, output=None, errors=None, max_file_size=None, rows=24, columns=80):
         """Standard output and standard error go to the files named, or else to the terminal."""
 
         def set_up():
@@ -100,9 +101,10 @@ class Program:
         self._master, terminal = pty.openpty()
         fcntl.ioctl(terminal, termios.TIOCSWINSZ, struct.pack("4H", rows, columns, 0, 0))
         self.terminal_name = os.ttyname(terminal)
+        self.first_settings = self.settings()
         with open(output or os.dup(terminal), "ab") as records, open(errors or os.dup(terminal), "ab") as messages:
             self.process = subprocess.Popen(
-                [os.environ["PROGRAM"], *arguments],
+                [command, *arguments],
                 stdin=terminal,
                 stdout=records,
                 stderr=messages,
@@ -110,6 +112,9 @@ class Program:
                 preexec_fn=set_up,
             )
         os.close(terminal)
+
+    def settings(self):
+        return termios.tcgetattr(self._master)
 
     def freeze(self, is_frozen=True):
         """Stops the terminal from taking output, or lets it go on. Keys still arrive."""
