@@ -4,39 +4,27 @@ import ./record
 import ./sample
 import ./search
 import ./sheet { Mistake }
-import ./synonyms { Region }
-
-fn sample_lines(file: Str) -> List<Text> {
-  sample.read_file(file).utf8_lossy().lines().map(line => Text(line))
-}
-
-// Loads the sample with one line of a file replaced.
-fn load_with(file: Str, line: Int, replacement: [u8]) -> Classification {
-  var lines = sample_lines(file).map(text => copy text.bytes)
-  lines[line - 1] = copy replacement
-  load(name => if name == file { lines.join("\n") } else { sample.read_file(name) })
-}
 
 test "damage at the start, the middle or the end of any file is refused with its line" {
   (file, _) = sample.files[each(0..sample.files.size)]
-  lines = sample_lines(file)
+  lines = sample.lines(file)
   line = each(1, 2, lines.size / 2, lines.size)
   damage = each(concat([[0xe9]]), concat(["a\"b"]), concat(["\ra"]))
-  expect load_with(file, line, concat([lines[line - 1], damage])) fails Mistake(at)
+  expect sample.load_with(file, :line(line, concat([lines[line - 1], damage]))) fails Mistake(at)
     and at.file == file
     and at.line == line
 }
 
 test "a last row with a cell that's blank or one too many is refused, and not skipped" {
   (file, _) = sample.files[each(0..sample.files.size)]
-  lines = sample_lines(file)
+  lines = sample.lines(file)
   var cells = lines[lines.size - 1].split(',').map(cell => Text(cell))
   column = each(0..=cells.size)
 
   // A blank parent makes a top group, and a row that's all blank is no row.
   if (file == "codes.csv" and column == 1) or (cells.size == 1 and column == 0) { return }
   if column == cells.size { cells.push("extra") } else { cells[column] = " " }
-  expect load_with(file, lines.size, cells.join(",")) fails Mistake(at)
+  expect sample.load_with(file, :line(lines.size, cells.join(","))) fails Mistake(at)
     and at.file == file
     and at.line == lines.size
 }
@@ -50,8 +38,8 @@ test "a code that isn't in the tree is refused wherever it's named" {
     ("features.csv", "404,Where,Docks"),
   )
 
-  last = sample_lines(file).size
-  expect load_with(file, last, row) fails Mistake(at)
+  last = sample.lines(file).size
+  expect sample.load_with(file, :line(last, row)) fails Mistake(at)
     and at == Mistake { file, line: last, message: "there's no code 404" }
 }
 
@@ -91,7 +79,9 @@ test "a * that doesn't end a phrase's word is refused, and isn't read as somethi
     ("fillers.csv", "work*"),
   )
 
-  expect load_with(file, 2, row) fails Mistake(at) and at.file == file and at.line == 2
+  expect sample.load_with(file, :line(2, row)) fails Mistake(at)
+    and at.file == file
+    and at.line == 2
 }
 
 test "a * is accepted just where it makes a stem, in every column of words" {
@@ -110,27 +100,19 @@ test "a * is accepted just where it makes a stem, in every column of words" {
 
   // These are the ends of "açaí" and "cut". The last word has its star already.
   if has_stems and at is 4 | 9 {
-    expect load_with(file, 2, row) succeeds
+    expect sample.load_with(file, :line(2, row)) succeeds
   } else {
-    expect load_with(file, 2, row) fails Mistake(found) and found.file == file and found.line == 2
+    expect sample.load_with(file, :line(2, row)) fails Mistake(found)
+      and found.file == file
+      and found.line == 2
   }
 }
 
-// Loads the sample with the whole text of one file replaced.
-fn load_with_text(file: Str, text: Str) -> Classification {
-  load(name => if name == file { copy text.bytes } else { sample.read_file(name) })
-}
-
-// Returns the code numbers that the words offer, from the top of the list down.
-fn offered(book: Classification, typed: Str, region: Region?) -> List<Text> {
-  Inquiry.new(book, typed, region).candidates.map(id => Text(book.tree.code(id)))
-}
-
 test "two ditto marks are refused at the first, and don't swallow the rows between them" {
-  var lines = sample_lines("notes.csv")
+  var lines = sample.lines("notes.csv")
   lines[2] = `622,fish* to eat,6340,"`
   lines[7] = `61,grow* for the family,6310,"`
-  expect load_with_text("notes.csv", lines.join("\n")) fails Mistake {
+  expect sample.load_with("notes.csv", :whole_text(lines.join("\n"))) fails Mistake {
     file: "notes.csv",
     line: 3,
     ..,
@@ -138,47 +120,51 @@ test "two ditto marks are refused at the first, and don't swallow the rows betwe
 }
 
 test "a quoted cell may have commas and doubled quotes, but no line break" {
-  above = sample_lines("notes.csv").join("\r\n")
-  book = load_with_text(
+  above = sample.lines("notes.csv").join("\r\n")
+  book = sample.load_with(
     "notes.csv",
-    above + "\r\n" + `835,tow*,9331,"Says ""tow"", with a comma"` + "\r\n",
+    :whole_text(above + "\r\n" + `835,tow*,9331,"Says ""tow"", with a comma"` + "\r\n"),
   )
-  expect offered(book, "deckhand towing", none) == ["9331", "8351"]
+  expect sample.offered_for(book, "deckhand towing") == "9331 8351"
   expect book.notes.last()?.text == `Says "tow", with a comma`
 
   broken = "{above}\r\n835,tow*,9331,\"Two{each("\r\n", "\n", "\r")}lines\"\r\n"
-  expect load_with_text("notes.csv", broken) fails Mistake { file: "notes.csv", line: 14, .. }
-}
-
-fn load_with_synonyms(added: Str) -> Classification {
-  load_with_text("synonyms.csv", sample.read_file("synonyms.csv").utf8_lossy() + added)
+  expect sample.load_with("notes.csv", :whole_text(broken)) fails Mistake {
+    file: "notes.csv",
+    line: 14,
+    ..,
+  }
 }
 
 test "a region that's spelled with other accents or punctuation is refused, and not split in two" {
-  expect load_with_synonyms(
-    "Solimões,varejador,paddler\nSolimoes,juticultor,grows jute\n"
+  expect sample.load_with(
+    "synonyms.csv",
+    :more_rows("Solimões,varejador,paddler\nSolimoes,juticultor,grows jute\n"),
   ) fails Mistake(at)
     and (at.file, at.line) == ("synonyms.csv", 20)
     and at.message.contains("\"Solimões\"")
     and at.message.contains("\"Solimoes\"")
 
-  expect load_with_synonyms("Upper-River,juticultor,grows jute\n") fails Mistake { line: 19, .. }
+  expect sample.load_with(
+    "synonyms.csv",
+    :more_rows("Upper-River,juticultor,grows jute\n"),
+  ) fails Mistake { line: 19, .. }
 }
 
 test "a region that's spelled with other case or spacing is the same one" {
-  book = load_with_synonyms("upper  river,juticultor,grows jute\n")
+  book = sample.load_with("synonyms.csv", :more_rows("upper  river,juticultor,grows jute\n"))
   expect book.synonyms.regions == ["Upper River", "Estuary", "Lakes"]
-  expect offered(book, "juticultor", "Upper River").first() == "6111"
+  expect sample.offered_for(book, "juticultor", "Upper River").words().first() == "6111"
 }
 
 test "a ditto mark or a dash isn't a region, but a number or a name in any script is" {
   mark = each(`""""`, "”", "\u{3003}", "''", "-")
-  expect load_with("synonyms.csv", 16, "{mark},arpoador,harpooner") fails Mistake(at)
+  expect sample.load_with("synonyms.csv", :line(16, "{mark},arpoador,harpooner")) fails Mistake(at)
     and (at.file, at.line) == ("synonyms.csv", 16)
 
   for region in ["7", "Λίμνες", "ditto"] {
-    book = load_with("synonyms.csv", 16, "{region},arpoador,harpooner")
-    expect offered(book, "arpoador", region) == ["6222"]
+    book = sample.load_with("synonyms.csv", :line(16, "{region},arpoador,harpooner"))
+    expect sample.offered_for(book, "arpoador", region) == "6222"
   }
 }
 
@@ -191,24 +177,19 @@ test "a spreadsheet's ditto mark isn't a title, a note, a feature, a value or a 
     ("fillers.csv", 3, `""""`),
   )
 
-  expect load_with(file, line, row) fails Mistake(at) and at.file == file and at.line == line
+  expect sample.load_with(file, :line(line, row)) fails Mistake(at)
+    and at.file == file
+    and at.line == line
 }
 
 test "a value may be another sign, or have a quote in it" {
   (written, value) = each(("-", "-"), ("✓", "✓"), (`"2"" mesh"`, `2" mesh`))
-  book = load_with("features.csv", 32, "6223,Trips,{written}")
+  book = sample.load_with("features.csv", :line(32, "6223,Trips,{written}"))
   lines = book.features.compare(book.tree, [sample.id(book, "6223")])
   expect lines.any(line => line.name == "Trips" and line.values[0] == value)
 }
 
 const ditto_marks = "\"'“”„‘’\u{2033}\u{3003}"
-
-// Loads the sample with one cell replaced, and quoted as a spreadsheet would.
-fn load_with_cell(file: Str, line: Int, column: Int, cell: Str) -> Classification {
-  var cells = copy csv.rows(sample_lines(file)[line - 1], ',')[0]
-  cells[column] = cell
-  load_with(file, line, cells.map(text => "\"{text.replace("\"", "\"\"")}\"").join(","))
-}
 
 test "any run of quote or ditto marks is refused at its line, in every column of every file" (
   picks: List<u8>,
@@ -221,7 +202,7 @@ test "any run of quote or ditto marks is refused at its line, in every column of
   (marks, spaced) = (ditto_marks.char_list(), "{ditto_marks} \t\u{a0}".char_list())
   around = picks.first_items(3).map(pick => "{spaced[pick % spaced.size]}").join("")
   cell = "{around}{marks[mark % marks.size]}{around}"
-  expect load_with_cell(file, line, each(0..rows[0].size), cell) fails Mistake(at)
+  expect sample.load_with(file, :cell(line, each(0..rows[0].size), cell)) fails Mistake(at)
     and at.file == file
     and at.line == line
 }
@@ -245,22 +226,22 @@ test "a region loads just if it has a letter or a digit, and its local name then
   signs = [each(Sign.all), each(Sign.all)]
   name = signs.map(sign => sign.written).join("")
   if signs.any(sign => sign.is_letter_or_digit) {
-    book = load_with_cell("synonyms.csv", 16, 0, name)
-    expect offered(book, "arpoador", book.synonyms.find_region(name)) == ["6222"]
+    book = sample.load_with("synonyms.csv", :cell(16, 0, name))
+    expect sample.offered_for(book, "arpoador", book.synonyms.find_region(name)) == "6222"
   } else {
-    expect load_with_cell("synonyms.csv", 16, 0, name) fails Mistake(at)
+    expect sample.load_with("synonyms.csv", :cell(16, 0, name)) fails Mistake(at)
       and (at.file, at.line) == ("synonyms.csv", 16)
   }
 }
 
 test "a footnote's star in a title matches no other words, and prints as it's written" {
-  book = load_with_cell("codes.csv", 45, 2, "Dock porters n.e.c.*")
+  book = sample.load_with("codes.csv", :cell(45, 2, "Dock porters n.e.c.*"))
   slip = search.run(book, "captian", "Upper River")
   expect slip.codes() == [] and slip.unused.map(word => word.spelling) == ["captian"]
   expect slip.suggestions.map(found => found.meant) == ["captain", "captains"]
 
   cages = search.run(book, "fishing in cagse", "Upper River")
-  expect offered(book, cages.typed, "Upper River") == ["6222", "6223", "6340"]
+  expect sample.offered_for(book, cages.typed, "Upper River") == "6222 6223 6340"
   expect cages.unused.map(word => word.spelling) == ["cagse"]
   expect cages.suggestions is [only]
     and only.meant == "cages"
@@ -278,6 +259,6 @@ test "a star in a title makes no stem of a word or a filler" {
     ("Dock* porters", "dockyard"),
   )
 
-  found = search.run(load_with_cell("codes.csv", 45, 2, title), typed, "Upper River")
+  found = search.run(sample.load_with("codes.csv", :cell(45, 2, title)), typed, "Upper River")
   expect found.codes() == [] and found.unused.map(word => word.spelling) == [typed]
 }

@@ -214,7 +214,7 @@ test "keys print the same records however quickly they come" (keys: Keys) {
 test "--region ignores accents and punctuation, and the record has the file's spelling" {
   run_as_written()
   Fs.files["sample/synonyms.csv"] =
-    concat([sample.read_file("synonyms.csv"), "Solimões,varejador,paddler\n"])
+    sample.changed_file("synonyms.csv", :more_rows("Solimões,varejador,paddler\n"))
   Env.arguments = ["sample", "--region", each("solimoes", "SOLIMÕES", "Solimoes.")]
   Stdin.after(1s, "varejador\r\rp")
   Stdin.after(2s, quit)

@@ -113,10 +113,7 @@ test "any words, and any route through the tree, make a record with a line for e
 }
 
 test "\"which has narrower codes\" comes before the phrase that found a group" {
-  book = classification.load(name => {
-    concat([sample.read_file(name), if name == "index.csv" { "boat crew,835\n" } else { "" }])
-  })
-
+  book = sample.load_with("index.csv", :more_rows("boat crew,835\n"))
   current = Inquiry.new(book, "boat crew", "Upper River")
   expect text(current.choose(book, current.candidates[0]), book).lines().last()
     == `  2. Chose 835 Boat crews, which has narrower codes, found by "boat crew"`

@@ -44,23 +44,15 @@ test "only her own region's local names are suggested" {
   expect listed_by(sample.load(), "mariscadora", "Lakes") == ""
 }
 
-// The sample, with more rows in one of its files.
-fn sample_with(file: Str, rows: Str) -> Classification {
-  classification.load(name => concat([
-    sample.read_file(name),
-    if name == file { rows } else { "" },
-  ]))
-}
-
 test "a mended stem has the classification's accents, and the rest of the word has hers" {
-  book = sample_with("index.csv", "Mecân*,7233\nembarc*,8351\nembarcadiço,8351\n")
+  book = sample.load_with("index.csv", :more_rows("Mecân*,7233\nembarc*,8351\nembarcadiço,8351\n"))
   expect listed_by(book, "mekanico") == "mekanico → mecânico"
   expect listed_by(book, "ENBARCAÇÃO") == "enbarcação → embarcação"
   expect listed_by(book, "enbarcadico") == "enbarcadico → embarcadiço"
 }
 
 test "a word's length is in letters, whatever their size in bytes" {
-  book = sample_with("index.csv", "рыбак,6222\nсом,6222\n")
+  book = sample.load_with("index.csv", :more_rows("рыбак,6222\nсом,6222\n"))
   expect listed_by(book, "рибак рибок сам") == "рибак → рыбак"
 }
 
@@ -82,7 +74,7 @@ test "a note that applies already isn't new, and of several new ones the first i
 }
 
 test "a suggestion can bring in a note by completing a local name" {
-  book = sample_with("notes.csv", "835,deckhand ashore,9333,Why.\n")
+  book = sample.load_with("notes.csv", :more_rows("835,deckhand ashore,9333,Why.\n"))
   expect listed_by(book, "moso de conves ashore") == "moso → moço (9333)"
   expect listed_by(book, "de conves moso ashore") == "moso → moço"
 }

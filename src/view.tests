@@ -1,7 +1,6 @@
 // A Session runs the view with no terminal.
 import ./app { Browser }
 import ./inquiry { Inquiry }
-import ./notes
 import ./sample
 
 const up = "\x1b[A"
@@ -437,9 +436,7 @@ test "whatever she does, the record has the steps, the region and the code that 
 
 // The sample, with these rows in place of its notes.
 fn Visit.with_notes(rows: Str) -> Visit {
-  var visit = Visit.new()
-  visit.book.notes = notes.parse("code,words,destination,note\n{rows}", visit.book.tree, Set())
-  visit
+  Visit { ..Visit.new(), book: sample.load_with("notes.csv", :only_rows(rows)) }
 }
 
 test "it says that notes disagree even if an earlier note on the code is undisputed" {
@@ -546,7 +543,7 @@ test "a line lists the unused words, if there are any, even with no candidates" 
 // Types the keys, and returns the codes that are then on offer.
 fn Visit.offered_after(edit self, keys: Str) -> Text {
   _ = @press(keys)
-  @browser().inquiry.candidates.map(id => @book.tree.code(id)).join(" ")
+  sample.offered(@browser().inquiry, @book)
 }
 
 fn Visit.print(edit self) -> Text {
