@@ -1,39 +1,8 @@
-// A Session runs the view with no terminal.
-import ./app { Browser }
 import ./inquiry { Inquiry }
 import ./sample
-
-const up = "\x1b[A"
-const down = "\x1b[B"
-const right = "\x1b[C"
-const left = "\x1b[D"
-const home = "\x1b[H"
-const escape = "\x1b"
-const ask_for_region = "\x12"
-const clear_line = "\x15"
-
-type Visit { book: Classification, session: ui.Session, state: App = App {} }
-
-fn Visit.new(size: (Int, Int) = (80, 24)) -> Visit {
-  Visit { book: sample.load(), session: ui.Session.new(size) }
-}
-
-// Types the keys, and returns the screen that follows.
-fn Visit.press(edit self, keys: Str) -> tui.Frame {
-  @session.send_keys(keys, uses_alt: false)
-  @session.render((edit provider) => with ui.View = edit provider { show(edit @state, @book) })
-}
-
-fn frame_after(keys: Str) -> tui.Frame {
-  var visit = Visit.new()
-  visit.press(keys)
-}
-
-fn screen_after(keys: Str) -> Text { frame_after(keys).text() }
-
-// Returns the last row that's highlighted, since the title bar is too.
-fn selection_after(keys: Str) -> Text {
-  ui.highlighted_text(frame_after(keys)).lines().last() else panic("nothing is highlighted")
+import ./visits {
+  Visit, ask_for_region, cells, clear_line, down, escape, home, left, record_after, right,
+  screen_after, selection_after, steps_taken, up,
 }
 
 test "the words find candidates, and each says which phrase found it" {
@@ -121,15 +90,6 @@ test "it says so when notes send the words back and forth" {
   expect screen.contains("excluded: see 6340") and screen.contains("excluded: see 6222")
 }
 
-// Returns the cells of the screen's row that begins with `name`.
-fn cells(screen: Str, name: Str) -> List<Text> {
-  line = screen.lines().first_where(each => each.starts_with("│ {name} ")) else return []
-  line.replace("│", "")
-    .split_text("  ")
-    .map(cell => Text(cell.trim()))
-    .filter(cell => not cell.is_empty())
-}
-
 test "the candidates' differences are side by side" {
   screen = screen_after("boatman\r")
   expect cells(screen, "Power") == ["Power", "Engine", "Engine", "Paddle or pole"]
@@ -160,13 +120,6 @@ test "Tab scrolls features that don't fit, and then returns to the list" {
 
 test "it says so if no feature tells the candidates apart" {
   expect screen_after("pilot\rt").contains("No recorded feature tells these apart.")
-}
-
-// Returns the record that's confirmed after these keys.
-fn record_after(keys: Str) -> Text {
-  var visit = Visit.new()
-  _ = visit.press("{keys}p")
-  record.text(visit.state.confirmed else panic("nothing was confirmed"), visit.book)
 }
 
 test "u falls back to the candidates' nearest shared parent" {
@@ -207,9 +160,7 @@ test "no keys or clicks break the screen, whatever its size" (
   var visit = Visit.new((Int(columns), Int(rows)))
   _ = visit.press("fisher, boatman")
   for choice in choices.first_items(40) {
-    events = visit.session.active_events()
-    visit.session.send_event(events[choice % events.size])
-    _ = visit.press("")
+    _ = visit.press_any(choice)
     if visit.state.browser is some(current) {
       expect current.inquiry.candidates.is_empty() or current.selected_code() is not none
     }
@@ -222,9 +173,7 @@ test "whatever she presses, a record has her first words and is complete only fo
   var visit = Visit.new()
   _ = visit.press("Fisher, for the FAMILY\r")
   for choice in choices.first_items(40) {
-    events = visit.session.active_events().filter(event => event is not :key(:char('n' | 'p'), _))
-    visit.session.send_event(events[choice % events.size])
-    _ = visit.press("")
+    _ = visit.press_any(choice, avoided: ['n', 'p'])
     expect visit.state.confirmed is none
     finished = visit.state.browser?.proposed else continue
     lines = record.text(finished, visit.book).lines().map(line => Text(line))
@@ -385,15 +334,6 @@ fn Model.check_matches(self, current: Inquiry, book: Classification) {
   expect current.candidates.sorted() == wanted.keys().sorted()
 }
 
-fn Visit.browser(self) -> Browser { @state.browser else panic("no words were entered") }
-
-// Returns the route's steps, without their numbers, the local names, the notes or the decision.
-fn steps_taken(lines: [Str]) -> List<Text> {
-  lines[5..lines.size - 1]
-    .map(line => Text(line.cut_text(". ").1 else panic("a step has no number")))
-    .filter(step => not step.starts_with("Read the local name") and not step.starts_with("A note"))
-}
-
 test "whatever she does, the record has the steps, the region and the code that a model expects" (
   first: Saying,
   actions: Actions,
@@ -424,19 +364,13 @@ test "whatever she does, the record has the steps, the region and the code that 
     nearest_group(book, group => undecided.all(each => each.starts_with(group)))
   }
 
-  _ = visit.press(if falls_back { "up" } else { "\rp" })
-  printed = record.text(visit.state.confirmed else panic("nothing was confirmed"), book)
+  printed = visit.print(if falls_back { "u" } else { "\r" })
   lines = printed.lines()
   expect lines[0].starts_with(if code.is_empty() { "Code:    no code" } else { "Code:    {code} " })
   expect (lines[1] == "Status:  complete") == (not falls_back and code.size == 4)
   expect lines[2] == "Words:   {first.typed}"
   expect lines[3] == "Region:  {model.place.region else "none"}"
   expect steps_taken(lines) == model.route
-}
-
-// The sample, with these rows in place of its notes.
-fn Visit.with_notes(rows: Str) -> Visit {
-  Visit { ..Visit.new(), book: sample.load_with("notes.csv", :only_rows(rows)) }
 }
 
 test "it says that notes disagree even if an earlier note on the code is undisputed" {
@@ -502,9 +436,7 @@ test "whatever she presses, nothing says that a person in progress was printed" 
   visit.state.notice = "Printed 3152 Riverboat captains and pilots"
   _ = visit.press("boatman\r")
   for choice in choices.first_items(20) {
-    events = visit.session.active_events()
-    visit.session.send_event(events[choice % events.size])
-    expect not visit.press("").text().contains("Printed")
+    expect not visit.press_any(choice).text().contains("Printed")
   }
 }
 
@@ -527,28 +459,12 @@ test "with notes of any length, she sees the candidates, the features and how ea
   expect screen.contains("The notes disagree") and cells(screen, "Task") != []
 }
 
-// The next tests are about words that were written by ear.
-fn Visit.in_region(region: Str = "Upper River") -> Visit {
-  Visit { ..Visit.new(), state: App { region: Text(region) } }
-}
-
 test "a line lists the unused words, if there are any, even with no candidates" {
   expect screen_after("Fishing, for the famly\r{each("", "t")}").contains("Not used: famly")
   expect not screen_after("fisherman\r").contains("Not used")
   var visit = Visit.in_region()
   screen = visit.press("mariscadora for the famly\r").text()
   expect screen.contains("Not used: mariscadora, famly") and screen.contains("0 candidates")
-}
-
-// Types the keys, and returns the codes that are then on offer.
-fn Visit.offered_after(edit self, keys: Str) -> Text {
-  _ = @press(keys)
-  sample.offered(@browser().inquiry, @book)
-}
-
-fn Visit.print(edit self) -> Text {
-  _ = @press("p")
-  record.text(@state.confirmed else panic("nothing was confirmed"), @book)
 }
 
 test "taking a suggestion searches again, and the record has her first words and the correction" {
@@ -688,10 +604,7 @@ test "whatever she presses, the words change only by a correction that the recor
   var visit = Visit.new((Int(columns), Int(rows)))
   _ = visit.press("Fishng, for the famly; captian\rs")
   for choice in choices.first_items(30) {
-    events =
-      visit.session.active_events().filter(event => event is not :key(:char('e' | 'n' | 'p'), _))
-    visit.session.send_event(events[choice % events.size])
-    _ = visit.press("")
+    _ = visit.press_any(choice, avoided: ['e', 'n', 'p'])
     current = visit.browser().inquiry
     printed = record.text(current.fall_back(visit.book, []), visit.book)
     expect printed.lines()[2] == "Words:   Fishng, for the famly; captian"
