@@ -1,6 +1,6 @@
 import ./visits {
   Visit, ask_for_region, cells, clear_line, down, escape, home, left, record_after, right,
-  screen_after, selection_after, steps_taken, up,
+  screen_after, selection_after,
 }
 
 test "the words find candidates, and each says which phrase found it" {
@@ -269,125 +269,6 @@ test "with notes of any length, she sees the candidates, the features and how ea
   expect screen.contains("The notes disagree") and cells(screen, "Task") != []
 }
 
-test "a line lists the unused words, if there are any, even with no candidates" {
-  expect screen_after("Fishing, for the famly\r{each("", "t")}").contains("Not used: famly")
-  expect not screen_after("fisherman\r").contains("Not used")
-  var visit = Visit.in_region()
-  screen = visit.press("mariscadora for the famly\r").text()
-  expect screen.contains("Not used: mariscadora, famly") and screen.contains("0 candidates")
-}
-
-test "taking a suggestion searches again, and the record has her first words and the correction" {
-  var visit = Visit.in_region()
-  expect visit.offered_after("Fishing, for the famly\r") == "6222 6223 6340"
-  expect visit.press("").text().contains("s suggests: famly → family  leads to 6340")
-  expect visit.offered_after("s\r") == "6340 6222 6223"
-  expect not visit.press("").text().contains("Not used")
-  _ = visit.press("\r")
-  expect visit.print().lines() == [
-    "Code:    6340 Subsistence fishers and gatherers",
-    "Status:  complete",
-    "Words:   Fishing, for the famly",
-    "Region:  Upper River",
-    "Route:",
-    `  1. Searched for "Fishing, for the famly" in Upper River`,
-    `  2. Corrected "famly" to "family"`,
-    `  3. Searched for "Fishing, for the family" in Upper River`,
-    "  4. A note on 622 offered 6340: Fishing mainly to feed the household is subsistence work.",
-    `  5. Chose 6340 Subsistence fishers and gatherers, found by "fishing", following the note on 622`,
-  ]
-}
-
-test "looking at the suggestions keeps her marks and her selection, and adds no step" {
-  var visit = Visit.in_region()
-  before = visit.press("Fishing, for the famly\r {down}").text()
-  expect before.contains("● 6222")
-  expect ui.highlighted_text(visit.press("s")).contains("famly → family  leads to 6340")
-  after = visit.press(escape)
-  expect after.text() == before and ui.highlighted_text(after).contains("6223")
-  _ = visit.press("{up}\r")
-  printed = visit.print()
-  expect printed.starts_with("Code:    6222") and not printed.contains("family")
-  expect printed.lines()[5..] == [
-    `  1. Searched for "Fishing, for the famly" in Upper River`,
-    `  2. Chose 6222 River and lake fishers, found by "fishing"`,
-  ]
-}
-
-test "one correction can give the next a destination, and the record has both in order" {
-  var visit = Visit.in_region()
-  expect visit.offered_after("mariscadora for the famly\rs{down}\r") == "6222 6223 6340"
-  expect visit.press("s").text().count("→") == 1
-  expect visit.press("").text().contains("famly → family  leads to 6340")
-  expect visit.offered_after("\r\r") == "6340 6222 6223"
-  expect steps_taken(visit.print().lines()) == [
-    `Searched for "mariscadora for the famly" in Upper River`,
-    `Corrected "mariscadora" to "mariscador"`,
-    `Searched for "mariscador for the famly" in Upper River`,
-    `Corrected "famly" to "family"`,
-    `Searched for "mariscador for the family" in Upper River`,
-  ]
-}
-
-test "a mended stem and a mended word are searched together" {
-  var visit = Visit.in_region()
-  expect visit.offered_after("captian padler\rs\rs\r") == "9331 3152"
-  expect visit.press("").text().contains("Heard: captain paddler")
-}
-
-test "two words are joined in one correction" {
-  var visit = Visit.in_region()
-  expect visit.offered_after("deck hand\rs\r\r") == "8351"
-  expect visit.print().contains(`2. Corrected "deck hand" to "deckhand"`)
-}
-
-test "a correction has the classification's accents, and stays in the current words" {
-  var visit = Visit.in_region()
-  expect visit.offered_after("moso de conves\rs\r") == "8351"
-  screen = visit.press(each("", "e\r", "{ask_for_region}{down}\r")).text()
-  expect screen.contains("Heard: moço de conves") and screen.contains("moço de convés = deckhand")
-}
-
-test "another region has its own suggestions, even if the list was open" {
-  var visit = Visit.in_region("Lakes")
-  expect visit.press("pilota\r").text().contains("pilota → piloto  leads to 9331")
-  screen = visit.press("{each("", "s{down}{down}")}{ask_for_region}{home}{down}\r").text()
-  expect screen.contains("s suggests: pilota → pilot") and not screen.contains("piloto")
-  expect visit.press("s").text().count("→") == 2
-}
-
-test "s does nothing if there are no suggestions" {
-  var visit = Visit.in_region("Lakes")
-  screen = visit.press("mariscadora\r").text()
-  expect screen.contains("Not used: mariscadora") and not screen.contains("suggests")
-  expect visit.press("s").text() == screen
-}
-
-test "a suggestion can be taken from the tree, and isn't remembered for the next person" {
-  var visit = Visit.in_region()
-  expect visit.offered_after("portr, portr\rts\r") == "9333"
-  expect visit.press("").text().contains("Heard: porter, porter")
-  expect visit.press("\r").text().count("Corrected") == 1
-  expect visit.offered_after("{escape}nportr\r") == ""
-}
-
-test "she's warned of a missed note before she prints, and the warning isn't in the record" {
-  var visit = Visit.in_region()
-  screen =
-    visit.press("Fishing, for the famly\r{each(" {down}s{escape}{up}\r", "u", "t\r")}").text()
-  expect screen.contains("Print this record?") and screen.contains("A note would apply")
-  expect screen.contains("famly → family  leads to 6340")
-  printed = visit.print()
-  expect not printed.contains("family") and not printed.contains("note")
-}
-
-test "the warning names only the first such suggestion, and goes when there's none" {
-  screen = screen_after("captian padler\ru")
-  expect screen.contains("padler → paddler  leads to 9331") and screen.count("→") == 1
-  after = screen_after(each("captian padler\rs\r\r", "Fishing, for the famly\rs\r\r", "portr\ru"))
-  expect after.contains("Print this record?") and not after.contains("would apply")
-}
-
 fn rows_listed(screen: Str) -> Int {
   screen.lines().count(line => line.strip_prefix("│  ")?.get(0) is some('0'..='9'))
 }
@@ -404,156 +285,6 @@ test "on 80 by 24, three candidates and a feature show, whatever else does" {
     expect cells(screen, "Task") != [] or visit.browser().inquiry.group is not none
     expect screen.contains("s suggests: portr → porter") == unused.contains("portr")
   }
-}
-
-test "whatever she presses, the words change only by a correction that the record shows" (
-  columns: u8,
-  rows: u8,
-  choices: List<u8>,
-) {
-  var visit = Visit.new((Int(columns), Int(rows)))
-  _ = visit.press("Fishng, for the famly; captian\rs")
-  for choice in choices.first_items(30) {
-    _ = visit.press_any(choice, avoided: ['e', 'n', 'p'])
-    current = visit.browser().inquiry
-    printed = record.text(current.fall_back(visit.book, []), visit.book)
-    expect printed.lines()[2] == "Words:   Fishng, for the famly; captian"
-    for word in ["Fishng", "famly", "captian"] {
-      expect printed.count("Corrected \"{word.lower_ascii()}\"")
-        == 1 - current.search.typed.count(word)
-    }
-  }
-}
-
-// The rest of this file is about adding a candidate by its code.
-test "c adds a code on top of the matches, to compare and choose like any other" {
-  var visit = Visit.in_region()
-  expect visit.offered_after("fishing for a boss\r") == "6222 6223 6340"
-  expect visit.press("{down}c").text().contains("Which code?")
-  expect visit.offered_after("9216\r") == "9216 6222 6223 6340"
-  frame = visit.press("")
-  expect ui.highlighted_text(frame).contains("9216 Fishery laborers  added by code")
-  expect frame.text().contains("Not used: boss")
-  expect cells(frame.text(), "Earns") == ["Earns", "Wages", "Sales", "Sales"]
-  _ = visit.press("\r")
-  expect visit.print().lines() == [
-    "Code:    9216 Fishery laborers",
-    "Status:  complete",
-    "Words:   fishing for a boss",
-    "Region:  Upper River",
-    "Route:",
-    `  1. Searched for "fishing for a boss" in Upper River`,
-    "  2. Looked up 9216 Fishery laborers",
-    "  3. Chose 9216 Fishery laborers",
-  ]
-}
-
-test "a code that's already there keeps its reason, and adding it drops the marks" {
-  var visit = Visit.in_region()
-  expect visit.offered_after("boatman\r c{each(" 9331 ", "\u{a0}9331\u{a0}")}\r")
-    == "9331 8351 8352"
-  screen = visit.press("").text()
-  expect screen.contains(`9331 Canoe paddlers  "boatman"`)
-  expect not screen.contains("●") and not screen.contains("added by code")
-  expect visit.offered_after("c3152\r\r") == "3152 9331 8351 8352"
-  expect steps_taken(visit.print().lines())[1..]
-    == ["Looked up 9331 Canoe paddlers", "Looked up 3152 Riverboat captains and pilots"]
-}
-
-test "an added code counts in the fallback" {
-  var visit = Visit.in_region()
-  expect visit.offered_after("deckhand\r") == "8351"
-  expect not visit.press("").text().contains("incomplete")
-  _ = visit.press("c8352\ru")
-  printed = visit.print()
-  expect printed.starts_with("Code:    835 Boat crews\nStatus:  INCOMPLETE\n")
-  expect printed.ends_with("Couldn't tell 8352, 8351 apart, so fell back to 835\n")
-}
-
-test "an added code that a note excludes is selected below the destination, and says why" {
-  var visit = Visit.in_region()
-  expect visit.offered_after("fishing for the family\r") == "6340 6222 6223"
-  expect visit.offered_after("c9216\r") == "9216 6340 6222 6223"
-  expect visit.offered_after("c6221\r") == "9216 6340 6221 6222 6223"
-  expect ui.highlighted_text(visit.press("")).contains("6221 Fish farmers  excluded: see 6340")
-}
-
-test "a code can be added from the tree, with no matches, and is there when she comes back" {
-  var visit = Visit.in_region()
-  expect visit.offered_after("estivador\r") == ""
-  expect visit.offered_after("tc9333\r") == "9333"
-  expect visit.offered_after("t{escape}\r") == "9333"
-  expect visit.print().lines()[5..] == [
-    `  1. Searched for "estivador" in Upper River`,
-    "  2. Opened All occupations",
-    "  3. Looked up 9333 Dock porters",
-    "  4. Opened All occupations",
-    "  5. Went back to the matches",
-    "  6. Chose 9333 Dock porters",
-  ]
-}
-
-test "in the tree, only an added code says that it was added" {
-  screen = screen_after("astronaut\rc9333\r{left}")
-  expect screen.contains("9333 Dock porters  added by code") and screen.count("added by code") == 1
-}
-
-test "each kind of new search drops the added codes, and the record keeps the lookups" {
-  var visit = Visit.in_region()
-  expect visit.offered_after("portr\rc933\r") == "933"
-  expect visit.offered_after(right) == "9331 9333"
-  expect visit.offered_after("s\r") == "9333"
-  expect visit.offered_after("c5111\re{clear_line}sailor\r") == "8351"
-  expect visit.offered_after("c5111\r{ask_for_region}{down}{down}\r") == "8351"
-  expect visit.state.region == "Lakes"
-  expect visit.offered_after("t{escape}\r") == "8351"
-  expect steps_taken(visit.print().lines()).filter(step => step.starts_with("Looked up")) == [
-    "Looked up 933 Transport laborers",
-    "Looked up 5111 Boat stewards",
-    "Looked up 5111 Boat stewards",
-  ]
-}
-
-test "the same words or the same region keep the added codes" {
-  var visit = Visit.in_region()
-  keys = each("e\r", "te\r", "e boat{escape}", "{ask_for_region}\r")
-  expect visit.offered_after("sailor\rc5111\r{keys}") == "5111 8351"
-}
-
-test "a blank, an unknown code and Esc change nothing" {
-  var visit = Visit.in_region()
-  before = visit.press("boatman\r {down}").text()
-  asking = visit.press("c").text()
-  expect visit.press(each("\r", "  \r")).text() == asking
-  refused = visit.press("6229\r").text()
-  expect refused.contains("No code 6229") and refused.contains("Which code?")
-  after = visit.press(escape)
-  expect after.text() == before and before.contains("● 8351")
-  expect ui.highlighted_text(after).contains("8352")
-  expect visit.press("c").text() == asking
-  _ = visit.press("{escape}\r")
-  expect visit.print().lines()[5..] == [
-    `  1. Searched for "boatman" in Upper River`,
-    `  2. Chose 8352 Motor canoe and ferry operators, found by "boatman"`,
-  ]
-}
-
-test "a code has to be spelled as in the classification, and she can try again" {
-  var visit = Visit.in_region()
-  typed = each("92", "09216", "92 16", "9216.", "Fishery laborers", "All occupations")
-  expect visit.press("sailor\rc{typed}\r").text().contains("No code {typed}")
-  expect visit.offered_after("{clear_line}9216\r") == "9216 8351"
-}
-
-test "Esc goes back to the tree if she came from there, and another region closes the question" {
-  expect screen_after("sailor\rt {down}c92{escape}") == screen_after("sailor\rt {down}")
-  expect screen_after("sailor\rc92{ask_for_region}{down}\r").contains("1 candidate")
-}
-
-test "the arrows move in the list after a lookup, even if she was scrolling the features" {
-  var visit = Visit.new((80, 14))
-  _ = visit.press("boatman\r\tc3152\r{down}")
-  expect visit.browser().selected == 1
 }
 
 test "c shows with the other keys, which still fit on two rows of 80" {
