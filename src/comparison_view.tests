@@ -1,0 +1,33 @@
+import ./visits { Visit, cells, down, escape, screen_after }
+
+test "the candidates' differences are side by side" {
+  screen = screen_after("boatman\r")
+  expect cells(screen, "Power") == ["Power", "Engine", "Engine", "Paddle or pole"]
+  expect cells(screen, "Earns") == ["Earns", "Wages", "Fares", "Fares"]
+}
+
+test "marking two candidates compares just those, until the list changes" {
+  keys = "boatman\r{down} {down} "
+  screen = screen_after(keys)
+  expect cells(screen, "Power") == ["Power", "Engine", "Paddle or pole"]
+    and cells(screen, "Earns") == []
+  expect screen_after("{keys} ").contains("How they differ")
+  expect not screen_after("{keys}t{escape}").contains("●")
+}
+
+test "the columns follow the selection" {
+  expect screen_after("fisher, porter\r").contains("(1 to 3 of 4)")
+  screen = screen_after("fisher, porter\r{down}{down}{down}")
+  expect screen.contains("(2 to 4 of 4)") and cells(screen, "Earns").last() == "Wages"
+}
+
+test "Tab scrolls features that don't fit, and then returns to the list" {
+  var visit = Visit.new((80, 14))
+  expect cells(visit.press("boatman\r").text(), "Power") == []
+  expect cells(visit.press("\t{down.repeat(9)}").text(), "Power") != []
+  expect ui.highlighted_text(visit.press("\t{down}")).contains("8352")
+}
+
+test "it says so if no feature tells the candidates apart" {
+  expect screen_after("pilot\rt").contains("No recorded feature tells these apart.")
+}
