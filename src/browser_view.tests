@@ -126,6 +126,22 @@ test "with no shared parent, or no candidates, the words still print" {
   expect unknown.ends_with("2. Found no candidates\n")
 }
 
+test "with no candidates, she can look at the top groups and then print no code" {
+  var visit = Visit.in_region()
+  expect visit.press("astronaut\r")
+    .text()
+    .contains("Nothing fits? u gives an incomplete record: no code")
+  top = visit.press("t").text()
+  list_end = try top.lines().find_where(line => line.contains("──") and not line.has(' '))
+  expect top.lines()[list_end + 1].trim() == "A top group"
+  expect visit.print("{escape}u").lines()[5..] == [
+    `  1. Searched for "astronaut" in Upper River`,
+    "  2. Opened All occupations",
+    "  3. Went back to the matches",
+    "  4. Found no candidates",
+  ]
+}
+
 test "a lone candidate has no fallback" {
   screen = screen_after("trawler\ru")
   expect screen.contains("1 candidate") and not screen.contains("incomplete")

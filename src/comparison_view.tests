@@ -1,4 +1,5 @@
 import ./visits { Visit, cells, down, escape, screen_after }
+import ./sample
 
 test "the candidates' differences are side by side" {
   screen = screen_after("boatman\r")
@@ -13,6 +14,20 @@ test "marking two candidates compares just those, until the list changes" {
     and cells(screen, "Earns") == []
   expect screen_after("{keys} ").contains("How they differ")
   expect not screen_after("{keys}t{escape}").contains("●")
+}
+
+test "the marked ones have their own heading, and only the rows in which they differ" {
+  var visit = Visit.in_region()
+  screen = visit.press("fisher\r {down} ").text()
+  expect screen.contains("How the marked ones differ")
+  features = ["Task", "Where", "Needs", "Earns", "Trips", "Power"]
+  expect features.filter(name => cells(screen, name) != []) == ["Where", "Trips"]
+}
+
+test "it says so if a lone candidate has no features" {
+  var visit = Visit { ..Visit.in_region(), book: sample.load_with("features.csv", :only_rows("")) }
+  (_, panel) = visit.press("porter\r").text().cut_text(" Features ")
+  expect (try panel).contains("None are recorded.")
 }
 
 test "the columns follow the selection" {

@@ -49,6 +49,19 @@ test "each record is printed as it's confirmed, and nothing else is" {
   expect printed().map(text => text.lines()[2]) == ["Words:   captain", "Words:   deckhand"]
 }
 
+test "the next screen says what was printed, and that a fallback was incomplete" {
+  run_as_written()
+  (keys, notice) = each(
+    ("fisher\r \x1b[B up", "Printed 622 Fishery workers (incomplete)"),
+    ("astronaut\rt\x1bup", "Printed no code (incomplete)"),
+  )
+
+  Env.arguments = ["sample", "--region", "Upper River"]
+  Stdin.after(1s, keys)
+  Stdin.after(2s, quit)
+  expect main() == 0 and Stdout.out.contains(notice)
+}
+
 test "a confirmed record outlives a signal, however soon that comes" {
   run_as_written()
   Stdin.after(1s, "captain\r\r")
@@ -154,6 +167,33 @@ test "every file has to be there" {
   _ = Fs.files.swap_remove("sample/{name}")
   Stdin.after(1s, quit)
   expect main() == 1 and Log.lines.any(line => line.contains("{name}\": no such file"))
+}
+
+test "a command line that can't be parsed is explained, and exits with 2" {
+  run_as_written()
+  (line, named) =
+    each(("", "FOLDER"), ("sample --colour", "--colour"), ("sample --records", "--records"))
+  Env.arguments = line.words().map(word => Text(word))
+  expect main() == 2 and Stdout.out.is_empty()
+  expect Log.lines.any(message => message.contains(named))
+}
+
+test "-r is short for --region" {
+  run_as_written()
+  Env.arguments = ["sample", each("-r", "--region"), "Lakes"]
+  Stdin.after(1s, "arpoador\r\rp{quit}")
+  expect main() == 0 and printed() == [record_of("arpoador")]
+}
+
+test "with no synonyms, she isn't asked for a region, and can't name one" {
+  run_as_written()
+  Fs.files["sample/synonyms.csv"] = sample.changed_file("synonyms.csv", :only_rows(""))
+  Env.arguments = ["sample"]
+  Stdin.after(1s, quit)
+  expect main() == 0 and Stdout.out.contains("What work do they do?")
+
+  Env.arguments = ["sample", "--region", "Lakes"]
+  expect main() == 1 and Log.lines == ["occufind: there's no region Lakes; synonyms.csv has none"]
 }
 
 test "a region that isn't known is refused" {

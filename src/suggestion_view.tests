@@ -9,6 +9,15 @@ test "a line lists the unused words, if there are any, even with no candidates" 
   expect screen.contains("Not used: mariscadora, famly") and screen.contains("0 candidates")
 }
 
+test "another form of a note's word is unused, with no suggestion and no warning" {
+  var visit = Visit.in_region()
+  expect visit.offered_after("fishing for families\r") == "6222 6223 6340"
+  list = visit.press("").text()
+  expect list.contains("Not used: families") and not list.contains("suggests")
+  screen = visit.press("\r").text()
+  expect screen.lines()[1].contains("Print this record?") and screen.contains("Code:    6222")
+}
+
 test "s does nothing if there are no suggestions" {
   var visit = Visit.in_region("Lakes")
   screen = visit.press("mariscadora\r").text()

@@ -1,4 +1,6 @@
-import ./visits { Visit, ask_for_region, clear_line, down, escape, screen_after, selection_after }
+import ./visits {
+  Visit, ask_for_region, clear_line, down, escape, screen_after, selection_after, up,
+}
 
 // Her words.
 
@@ -35,6 +37,27 @@ test "changing the region withdraws what the old one's synonyms found" {
   expect screen.contains("8352") and not screen.contains("9331")
   expect visit.press("{ask_for_region}{down}{escape}").text() == screen
   expect visit.press("{ask_for_region}{down}\r").text().contains("0 candidates")
+}
+
+test "with \"No region\", a local name is unused, and the record says so" {
+  var visit = Visit.in_region()
+  rows = visit.press("mariscador\r{ask_for_region}")
+    .text()
+    .lines()
+    .filter(line => line.starts_with("│"))
+    .map(line => Text(line.replace("│", "").trim()))
+  expect rows.filter(row => not row.is_empty()) == ["No region", "Upper River", "Estuary", "Lakes"]
+  screen = visit.press("{up}\r").text()
+  expect screen.lines()[0].contains("Region: none") and screen.contains("0 candidates")
+  expect screen.contains("Not used: mariscador")
+  expect visit.print("u").lines()[3..] == [
+    "Region:  none",
+    "Route:",
+    `  1. Searched for "mariscador" in Upper River`,
+    `  2. Read the local name "mariscador" as "fisher"`,
+    `  3. Searched for "mariscador"`,
+    "  4. Found no candidates",
+  ]
 }
 
 // Confirming a record.
