@@ -1,0 +1,113 @@
+// Saving a confirmed record, to a file of records or to standard output.
+import io
+import sockets
+import system
+import tasks
+import ./classification { Classification }
+import ./failure { Failure }
+import ./inquiry { Record }
+import ./record
+
+// How long a record waits after a signal, for a slow reader or for its turn at the file.
+const last_wait = 1s
+
+// Creates the file if it's missing. She finds out now, and not after an interview, if it can't be
+// used.
+pub fn check_file(path: Path) {
+  _ = io.open_appender(path) catch e { fail Failure { message: "can't add records to {e}" } }
+}
+
+// How many bytes may have reached standard output. A write that failed counts in full.
+spec fn bytes_sent() -> Int {
+  Stdout.write_unbuffered.calls.sum(call => match call.result {
+    :canceled | :timed_out => 0
+    :torn(size) => size
+    else => call.args.data.size
+  })
+}
+
+// Adds the record to the file `records`, or writes it to standard output if there's none.
+pub fn save(finished: Record, book: Classification, records: Path?) {
+  // No byte is written twice, since each write is of just the part that hasn't been sent.
+  claim before Stdout.write_unbuffered(data, _) {
+    records is none and data == "{record.text(finished, book)}\n".bytes[bytes_sent()..]
+  }
+
+  claim before Stdout.write_unbuffered(_, _) { Stdout.write_unbuffered never returned :done }
+  claim never uses Stdout except [Stdout.write_unbuffered]
+  claim if succeeds and records is none { Stdout.write_unbuffered returned :done }
+
+  claim before io.open_appender(path, _, _, _) {
+    records is some(wanted) and identical(path, wanted)
+  }
+
+  claim before add_record(_, data) { data == "{record.text(finished, book)}\n".bytes }
+  claim add_record.calls.size <= 1
+  claim never uses files except [io.open_appender, add_record]
+  claim if succeeds and records is not none { add_record returned _ }
+
+  claim if fails {
+    any io.print_error(shown) returned _ { shown == record.text(finished, book) }
+  }
+
+  text = record.text(finished, book)
+  match records {
+    some(path) => add_despite_signal(path, "{text}\n")
+    none => write_despite_signal("{text}\n")
+  } catch e {
+    io.print_error(text)
+    fail Failure { message: "can't print the record, so it's shown above: {e}" }
+  }
+}
+
+// The file is opened for each record, so that other runs can have their turns in between.
+fn add_despite_signal(path: Path, data: [u8]) {
+  var turn = io.open_appender(path) catch io.Error { reason: :canceled, .. } {
+    last_try(() => io.open_appender(path))
+  }
+
+  as_cleanup(() => add_record(edit turn, data))
+}
+
+// When this returns, the record is on the disk. If it fails, the Appender takes back what it wrote.
+fn add_record(edit turn: io.Appender, data: [u8]) {
+  claim every found: List<u8> {
+    if succeeds and found.size == old turn.size and io.holds(old turn.file.name, found) {
+      turn.added == old turn.added + record.cut_off_warning(found).bytes + data
+    }
+  }
+
+  claim if succeeds { turn.synced_size == turn.size }
+  claim never uses files except [io.File.read_exact, io.Appender.add, io.Appender.sync]
+
+  size = min(turn.size, record.ending_size)
+  ending = turn.file.read_exact(turn.size - size, size) else fail turn.file.error(:changed)
+  turn.add(concat([record.cut_off_warning(ending), data]))
+  turn.sync()
+}
+
+// A signal stops a write, even one that wouldn't have had to wait, so the rest gets one more try.
+fn write_despite_signal(data: [u8]) {
+  rest = write_until_stopped(data)
+  if rest.is_empty() { return }
+  if not last_try(() => write_until_stopped(rest).is_empty()) { fail output_error(:canceled) }
+}
+
+// Returns what's left to write, which `io.write_stdout` doesn't tell.
+fn write_until_stopped(data: [u8]) -> [u8] {
+  match Stdout.write_unbuffered(data, 0) {
+    :done => data[data.size..]
+    :torn(size) => data[size..]
+    :canceled | :timed_out => data
+    :failed(reason) => fail output_error(reason)
+    :malformed => fail output_error(:other)
+  }
+}
+
+fn output_error(reason: system.FsError) -> io.Error { io.Error { path: "standard output", reason } }
+
+// Runs `attempt` after a signal. A second Ctrl-C is ignored meanwhile, since it would end the
+// program before it could show the record.
+fn last_try<R>(attempt: fn() -> R fails io.Error) -> R {
+  sockets.ignore_signals([:int], () => tasks.uncanceled(last_wait, attempt))
+}
