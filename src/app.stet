@@ -2,6 +2,7 @@
 import unicode
 import ./classification { Classification }
 import ./inquiry { Inquiry, Record }
+import ./record
 import ./synonyms { Region }
 import ./tree { Id }
 
@@ -127,6 +128,11 @@ pub fn App.take_confirmed(edit self) -> Record? {
   claim identical(result, old @confirmed) and @confirmed is none
 
   @confirmed.take()
+}
+
+pub fn App.announce_printed(edit self, finished: Record, book: Classification) {
+  remark = if finished.is_complete { "" } else { " (incomplete)" }
+  @notice = "Printed {record.code_name(finished, book)}{remark}"
 }
 
 // Whether this goes on from `was`, with a search for these words in this region. The last search is

@@ -3,10 +3,12 @@ import io
 import sockets
 import system
 import tasks
+import ./backlog
 import ./classification { Classification }
 import ./failure { Failure }
 import ./inquiry { Record }
 import ./record
+import ./tty
 
 // How long a record waits after a signal, for a slow reader or for its turn at the file.
 const last_wait = 1s
@@ -17,25 +19,20 @@ pub fn check_file(path: Path) {
   _ = io.open_appender(path) catch e { fail Failure { message: "can't add records to {e}" } }
 }
 
-// How many bytes may have reached standard output. A write that failed counts in full.
-spec fn bytes_sent() -> Int {
-  Stdout.write_unbuffered.calls.sum(call => match call.result {
-    :canceled | :timed_out => 0
-    :torn(size) => size
-    else => call.args.data.size
-  })
-}
+// How many of the record's bytes have reached standard output.
+spec fn bytes_sent() -> Int { write_some.calls.sum(call => call.result else 0) }
 
 // Adds the record to the file `records`, or writes it to standard output if there's none.
 pub fn save(finished: Record, book: Classification, records: Path?) {
-  // No byte is written twice, since each write is of just the part that hasn't been sent.
-  claim before Stdout.write_unbuffered(data, _) {
+  // No byte is written twice, since each write is of just the part that hasn't been sent. There's
+  // no telling how far a failed one got, so it's the last.
+  claim before write_some(data) {
     records is none and data == "{record.text(finished, book)}\n".bytes[bytes_sent()..]
   }
 
-  claim before Stdout.write_unbuffered(_, _) { Stdout.write_unbuffered never returned :done }
-  claim never uses Stdout except [Stdout.write_unbuffered]
-  claim if succeeds and records is none { Stdout.write_unbuffered returned :done }
+  claim before write_some(data) { not data.is_empty() and write_some never failed }
+  claim never uses Stdout except [write_some]
+  claim if succeeds and records is none { bytes_sent() == record.text(finished, book).size + 1 }
 
   claim before io.open_appender(path, _, _, _) {
     records is some(wanted) and identical(path, wanted)
@@ -55,6 +52,7 @@ pub fn save(finished: Record, book: Classification, records: Path?) {
     some(path) => add_despite_signal(path, "{text}\n")
     none => write_despite_signal("{text}\n")
   } catch e {
+    tty.make_way_for_error()
     io.print_error(text)
     fail Failure { message: "can't print the record, so it's shown above: {e}" }
   }
@@ -88,17 +86,51 @@ fn add_record(edit turn: io.Appender, data: [u8]) {
 
 // A signal stops a write, even one that wouldn't have had to wait, so the rest gets one more try.
 fn write_despite_signal(data: [u8]) {
-  rest = write_until_stopped(data)
+  rest = data[write_some(data)..]
   if rest.is_empty() { return }
-  if not last_try(() => write_until_stopped(rest).is_empty()) { fail output_error(:canceled) }
+  if last_try(() => write_some(rest)) < rest.size { fail output_error(:canceled) }
 }
 
-// Returns what's left to write, which `io.write_stdout` doesn't tell.
-fn write_until_stopped(data: [u8]) -> [u8] {
+// Writes to standard output until a signal stops it, and returns how many of the bytes it wrote.
+fn write_some(data: [u8]) -> Size {
+  claim never uses Stdout except [write_once, backlog.send]
+  claim write_once.calls.size <= 1
+  claim if succeeds { write_once never failed }
+
+  // A file or a pipe gets just these bytes.
+  claim before backlog.send { Terminal.is_terminal(:output) returned true }
+  claim before write_once(bytes) { bytes == data or Terminal.is_terminal(:output) returned true }
+  claim if succeeds and result > 0 { write_once called }
+  claim if succeeds {
+    every write_once(bytes) returned size {
+      if bytes == data and not data.has('\r') { result == size }
+    }
+  }
+
+  if not Terminal.is_terminal(:output) { return write_once(data) }
+
+  // A record has to follow the backlog, or it would land on the screen and vanish when that closed.
+  if not backlog.send() { return 0 }
+
+  // A raw terminal needs a CR before each LF. A record has none of its own.
+  lines = data.replace("\n", "\r\n")
+  lines[..write_once(lines)].count(byte => byte != '\r')
+}
+
+// Returns how many bytes were written, which `io.write_stdout` doesn't tell.
+fn write_once(data: [u8]) -> Size {
+  claim never uses Stdout except [Stdout.write_unbuffered]
+  claim Stdout.write_unbuffered.calls is [only] and only.args.data == data and match only.result {
+    :done => succeeds and result == data.size
+    :torn(size) => succeeds and result == size
+    :canceled | :timed_out => succeeds and result == 0
+    else => fails
+  }
+
   match Stdout.write_unbuffered(data, 0) {
-    :done => data[data.size..]
-    :torn(size) => data[size..]
-    :canceled | :timed_out => data
+    :done => data.size
+    :torn(size) => size
+    :canceled | :timed_out => 0
     :failed(reason) => fail output_error(reason)
     :malformed => fail output_error(:other)
   }

@@ -1,7 +1,7 @@
 import sockets { FakeSignals }
 import system { FakeEnv, FakeLog, FakeStdin, FakeStdout }
 import unix { FakeStderr, FakeTerminal }
-import ./backlog { Backlog, Unsent }
+import ./backlog { Unsent }
 import ./inquiry { Inquiry }
 import ./machine { day_file, disk_with_sample, main_with_turn_until, printed, quit, record_to }
 import ./main
@@ -56,18 +56,15 @@ test "a write that a signal cuts short goes on where it stopped, or else the rec
 test "on a raw terminal, a record follows the screen's output and goes on where it was cut" {
   run_as_written()
   Terminal.has_piped_output = false
-  with Unsent = Backlog {}, Stdout = backlog.RecordOutput {} {
-    Unsent.add("closed ")
-    write_despite_signal("ab\n\n")
-  }
-
+  Unsent.add("closed ")
+  write_despite_signal("ab\n\n")
   expect Stdout.out == "closed ab\r\n\r\n".bytes
 
   // A CR whose LF didn't follow is sent again.
   (cut, rest) = each((1, "b\r\n\r\n"), (2, "\r\n\r\n"), (3, "\r\n\r\n"), (4, "\r\n"), (5, "\r\n"))
   Stdout.out = []
   Stdout.write_unbuffered.answer_next(:torn(cut))
-  with Unsent = Backlog {}, Stdout = backlog.RecordOutput {} { write_despite_signal("ab\n\n") }
+  write_despite_signal("ab\n\n")
   expect Stdout.out == rest.bytes
 }
 

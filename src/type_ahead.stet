@@ -15,7 +15,7 @@ const paste_part_size = 4096
 // A pause is all that tells Esc from the start of a key such as an arrow.
 pub type Input = byte(u8) | pause(Duration)
 
-pub data TypeAhead { inputs: Deque<Input> = Deque(), has_interrupted: Bool = false }
+type TypeAhead { inputs: Deque<Input> = Deque(), has_interrupted: Bool = false }
 
 fn TypeAhead.add(edit self, input: Input) { @inputs.push_back(input) }
 
@@ -29,6 +29,8 @@ fn TypeAhead.note_interruption(edit self) { @has_interrupted = true }
 fn TypeAhead.was_interrupted(self) -> Bool { @has_interrupted }
 
 pub shared port Typed = TypeAhead { add, next, list, note_interruption, was_interrupted }
+
+default Typed = TypeAhead {}
 
 // Runs `save`, and cancels it at Ctrl-C as the signal would.
 pub fn collect_during<E>(save: fn() fails E) {
@@ -77,21 +79,15 @@ fn ends_ctrl_c(edit parser: tui.InputParser, input: Input) -> Bool {
   false
 }
 
-// Standard input, with the kept keys first.
-pub data Replay {}
-
-pub Replay is Stdin {
-  forward read_into, open_file, stat_file
-
-  fn read(self, max_bytes: Int) -> Stdin.read {
-    while Typed.next() is some(input) {
-      match input {
-        :byte(byte) => return :ok([byte])
-        // This has to outlast the screen's own wait for the rest of a key.
-        :pause(timeout) => if tasks.sleep(timeout * 2) is not :woke { return :canceled }
-      }
+// Reads standard input, with the kept keys first.
+pub fn replay_or_read(max_bytes: Int) -> Stdin.read {
+  while Typed.next() is some(input) {
+    match input {
+      :byte(byte) => return :ok([byte])
+      // This has to outlast the screen's own wait for the rest of a key.
+      :pause(timeout) => if tasks.sleep(timeout * 2) is not :woke { return :canceled }
     }
-
-    Stdin.read(max_bytes)
   }
+
+  Stdin.read(max_bytes)
 }
