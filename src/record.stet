@@ -11,6 +11,7 @@ const heading_size = 5
 // Returns the record's lines, each of which ends in a line break.
 pub fn text(finished: Record, book: Classification) -> Text {
   claim prints(result, record_lines(finished, book))
+  claim not result.has('\r')
 
   printable(record_lines(finished, book))
 }
@@ -38,6 +39,7 @@ spec fn prints(printed: Str, wanted: [Text]) -> Bool {
 // What was typed or loaded mustn't be able to add a line, or to command the terminal.
 fn printable(wanted: [Text]) -> Text {
   claim prints(result, wanted)
+  claim not result.has('\r')
 
   var printed = ""
   for line in wanted {

@@ -19,20 +19,16 @@ pub fn check_file(path: Path) {
   _ = io.open_appender(path) catch e { fail Failure { message: "can't add records to {e}" } }
 }
 
-// How many of the record's bytes have reached standard output.
-spec fn bytes_sent() -> Int { write_some.calls.sum(call => call.result else 0) }
-
 // Adds the record to the file `records`, or writes it to standard output if there's none.
 pub fn save(finished: Record, book: Classification, records: Path?) {
-  // No byte is written twice, since each write is of just the part that hasn't been sent. There's
-  // no telling how far a failed one got, so it's the last.
-  claim before write_some(data) {
-    records is none and data == "{record.text(finished, book)}\n".bytes[bytes_sent()..]
+  claim before write_despite_signal(data) {
+    records is none and data == "{record.text(finished, book)}\n".bytes
   }
 
-  claim before write_some(data) { not data.is_empty() and write_some never failed }
-  claim never uses Stdout except [write_some]
-  claim if succeeds and records is none { bytes_sent() == record.text(finished, book).size + 1 }
+  claim write_despite_signal.calls.size <= 1
+  claim never uses Stdout except [write_despite_signal]
+  claim never uses backlog.Unsent except [backlog.send, tty.make_way_for_error]
+  claim if succeeds and records is none { write_despite_signal returned _ }
 
   claim before io.open_appender(path, _, _, _) {
     records is some(wanted) and identical(path, wanted)
@@ -84,8 +80,19 @@ fn add_record(edit turn: io.Appender, data: [u8]) {
   turn.sync()
 }
 
+// How many of the record's bytes have reached standard output.
+spec fn bytes_sent() -> Int { write_some.calls.sum(call => call.result else 0) }
+
 // A signal stops a write, even one that wouldn't have had to wait, so the rest gets one more try.
 fn write_despite_signal(data: [u8]) {
+  proved require not data.has('\r')
+
+  // No byte is written twice, since each write is of just the part that hasn't been sent. There's
+  // no telling how far a failed one got, so it's the last.
+  claim before write_some(part) { part == data[bytes_sent()..] and write_some never failed }
+  claim never uses Stdout except [write_some]
+  claim if succeeds { bytes_sent() == data.size }
+
   rest = data[write_some(data)..]
   if rest.is_empty() { return }
   if last_try(() => write_some(rest)) < rest.size { fail output_error(:canceled) }
@@ -93,28 +100,45 @@ fn write_despite_signal(data: [u8]) {
 
 // Writes to standard output until a signal stops it, and returns how many of the bytes it wrote.
 fn write_some(data: [u8]) -> Size {
-  claim never uses Stdout except [write_once, backlog.send]
-  claim write_once.calls.size <= 1
-  claim if succeeds { write_once never failed }
+  proved require not data.has('\r')
 
-  // A file or a pipe gets just these bytes.
+  // There's one write of these bytes. Only a terminal gets anything else: CRs, and the backlog.
+  claim never uses Stdout except [write_once, backlog.send]
   claim before backlog.send { Terminal.is_terminal(:output) returned true }
-  claim before write_once(bytes) { bytes == data or Terminal.is_terminal(:output) returned true }
+  claim before write_once(bytes) {
+    bytes == data or (Terminal.is_terminal(:output) returned true and without_crs(bytes) == data)
+  }
+
+  claim write_once.calls.size <= 1
+
+  // The result says just how far that write got.
+  claim if succeeds { write_once never failed and result <= data.size }
   claim if succeeds and result > 0 { write_once called }
   claim if succeeds {
-    every write_once(bytes) returned size {
-      if bytes == data and not data.has('\r') { result == size }
-    }
+    every write_once(bytes) returned size { without_crs(bytes[..size]) == data[..result] }
   }
 
   if not Terminal.is_terminal(:output) { return write_once(data) }
 
   // A record has to follow the backlog, or it would land on the screen and vanish when that closed.
   if not backlog.send() { return 0 }
-
-  // A raw terminal needs a CR before each LF. A record has none of its own.
-  lines = data.replace("\n", "\r\n")
+  lines = with_crs(data)
   lines[..write_once(lines)].count(byte => byte != '\r')
+}
+
+spec fn without_crs(bytes: [u8]) -> [u8] { bytes.filter(byte => byte != '\r') }
+
+// A raw terminal needs a CR before each LF.
+fn with_crs(data: [u8]) -> List<u8> {
+  claim without_crs(result) == without_crs(data)
+
+  var lines = List<u8>()
+  for byte in data {
+    if byte == '\n' { lines.push('\r') }
+    lines.push(byte)
+  }
+
+  lines
 }
 
 // Returns how many bytes were written, which `io.write_stdout` doesn't tell.
