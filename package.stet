@@ -4,3 +4,7 @@ stet 55 sha384:26ddffcae810c9e652173bd82c143449b901fbec22662ef3d37be99e9c436ea6b
 limits src/main.stet
   may read $1
   may edit $--records
+
+  // The claims in src/saving.stet are about the real streams, so no provider may come between.
+  only src/tty may use Stdout.implement
+  nobody may use Stderr.implement

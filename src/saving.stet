@@ -40,16 +40,16 @@ pub fn save(finished: Record, book: Classification, records: Path?) {
   claim if succeeds and records is not none { add_record returned _ }
 
   claim if fails {
-    any io.print_error(shown) returned _ { shown == record.text(finished, book) }
+    any Stderr.write(shown) returned _ { shown == "{record.text(finished, book)}\n".bytes }
   }
 
-  text = record.text(finished, book)
+  text = "{record.text(finished, book)}\n"
   match records {
-    some(path) => add_despite_signal(path, "{text}\n")
-    none => write_despite_signal("{text}\n")
+    some(path) => add_despite_signal(path, text)
+    none => write_despite_signal(text)
   } catch e {
     tty.make_way_for_error()
-    io.print_error(text)
+    _ = Stderr.write(text)
     fail Failure { message: "can't print the record, so it's shown above: {e}" }
   }
 }
