@@ -9,22 +9,24 @@ import ./tree { Id }
 // A code that she's typing, and the last one that she entered in vain.
 pub data Lookup { draft: Text = "", unknown: Text? = none }
 
+// What a Browser shows. The others all open from `candidates`, and `back_out` returns there.
+pub type Screen =
+  | candidates
+  | proposal(Record)  // She's being asked to confirm this record.
+  | suggestions(row: Size)
+  | lookup(Lookup)
+
 // A list of candidates, and where she is in it.
 pub type Browser {
   pub readonly inquiry: Inquiry,
   pub selected: Size = 0,
   pub readonly marked: Set<Id> = Set(),
-  // The record that she's being asked to confirm.
-  pub readonly proposed: Record? = none,
-  // The selected row of the list of suggestions, while that's shown.
-  pub suggestion_row: Size? = none,
-  // This is none unless she's being asked for a code.
-  pub lookup: Lookup? = none,
+  pub readonly screen: Screen = :candidates,
 }
   // No mark or record is left over from an earlier list.
   claim every code in @marked { @inquiry.candidates.has(code) }
-  claim if @proposed is some(finished) { finished.is_end_of(@inquiry) }
-  claim if @proposed?.decision is some(:fallback(codes)) {
+  claim if @screen is :proposal(finished) { finished.is_end_of(@inquiry) }
+  claim if @screen is :proposal(finished) and finished.decision is :fallback(codes) {
     are_undecided(codes, @inquiry.candidates, @marked)
   }
   // The inquiry is never swapped for one that has other first words, or has lost a step.
@@ -111,15 +113,19 @@ pub fn App.start_rewording(edit self) {
 
 pub fn App.start_next_person(edit self) { self = App { region: @region } }
 
+pub fn App.back_out(edit self) {
+  if edit @browser is some(current) { current.back_out() }
+}
+
 // Confirms the record that she's being shown, if there is one.
 pub fn App.confirm(edit self) {
-  claim if old @browser?.proposed is some(finished) {
+  claim if old @browser?.screen is some(:proposal(finished)) {
     identical(@confirmed, some(finished)) and @browser is none
   } else {
     identical(self, old self)
   }
 
-  finished = copy @browser?.proposed else return
+  some(:proposal(finished)) = copy @browser?.screen else return
   @start_next_person()
   @confirmed = finished
 }
@@ -162,7 +168,7 @@ pub fn Browser.toggle_mark(edit self) {
   }
 
   code = @selected_code() else return
-  @proposed = none
+  @back_out()
   if not @marked.add(code) { _ = @marked.swap_remove(code) }
 }
 
@@ -177,12 +183,12 @@ pub fn Browser.compared(self) -> List<Id> {
 
 pub fn Browser.choose(edit self, book: Classification) {
   claim if @selected_code() is some(code) {
-    @proposed is some(finished)
+    @screen is :proposal(finished)
       and finished.code == code
       and finished.is_complete == not book.tree.has_narrower(code)
   }
 
-  if @selected_code() is some(code) { @proposed = @inquiry.choose(book, code) }
+  if @selected_code() is some(code) { @screen = :proposal(@inquiry.choose(book, code)) }
 }
 
 // Returns the record that she'd get by giving up now. A lone candidate has nothing to be confused
@@ -203,18 +209,23 @@ spec fn Browser.falls_back_to(self, book: Classification, finished: Record) -> B
 
 pub fn Browser.give_up(edit self, book: Classification) {
   claim if @inquiry.candidates.size != 1 {
-    @proposed is some(finished) and (old self).falls_back_to(book, finished)
+    @screen is :proposal(finished) and (old self).falls_back_to(book, finished)
   }
 
-  @proposed = @fallback(book)
+  if @fallback(book) is some(finished) { @screen = :proposal(finished) }
 }
 
-pub fn Browser.back_out(edit self) { @proposed = none }
+pub fn Browser.back_out(edit self) { @screen = :candidates }
 
 pub fn Browser.show_suggestions(edit self) {
-  claim identical(self, Browser { ..old self, suggestion_row: @suggestion_row })
+  claim identical(self, old self)
+    or identical(self, Browser { ..old self, screen: :suggestions(0) })
 
-  if not @inquiry.search.suggestions.is_empty() { @suggestion_row = 0 }
+  if not @inquiry.search.suggestions.is_empty() { @screen = :suggestions(0) }
+}
+
+pub fn Browser.select_suggestion(edit self, row: Size) {
+  if @screen is :suggestions(_) { @screen = :suggestions(row) }
 }
 
 pub fn Browser.take_suggestion(edit self, book: Classification, row: Size) {
@@ -234,29 +245,37 @@ pub fn Browser.take_suggestion(edit self, book: Classification, row: Size) {
 }
 
 pub fn Browser.ask_for_code(edit self) {
-  claim identical(self, Browser { ..old self, lookup: @lookup })
+  claim identical(self, Browser { ..old self, screen: :lookup(Lookup {}) })
 
-  @lookup = Lookup {}
+  @screen = :lookup(Lookup {})
+}
+
+// Lets `input` edit the code that she's typing, and returns whether it says that she's finished.
+pub fn Browser.edit_code(edit self, input: fn(edit Text) -> Bool) -> Bool {
+  if edit @screen is :lookup(asked) { input(edit asked.draft) } else { false }
 }
 
 pub fn Browser.submit_code(edit self, book: Classification) {
-  claim if old @lookup is some(asked)
+  claim if old @screen is :lookup(asked)
       and not unicode.trim(asked.draft).is_empty()
       and book.tree.find(unicode.trim(asked.draft)) is some(code) {
     @selected_code() == code
       and @marked.is_empty()
-      and @lookup is none
+      and @screen is :candidates
       and identical(@inquiry.route, old @inquiry.route + [:looked_up(code)])
   } else {
-    identical(self, Browser { ..old self, lookup: @lookup })
+    identical(self, old self)
+      or (old @screen is :lookup(_)
+        and @screen is :lookup(_)
+        and identical(self, Browser { ..old self, screen: @screen }))
   }
 
-  edit lookup = @lookup else return
-  typed = unicode.trim(lookup.draft)
+  :lookup(asked) = @screen else return
+  typed = unicode.trim(asked.draft)
   if typed.is_empty() { return }
   match book.tree.find(typed) {
     some(code) => @add(book, code)
-    none => lookup.unknown = Text(typed)
+    none => @screen = :lookup(Lookup { draft: asked.draft, unknown: Text(typed) })
   }
 }
 
@@ -306,9 +325,7 @@ fn Browser.search_again(edit self, book: Classification, typed: Str, region: Reg
 }
 
 fn Browser.leave_list(edit self) {
+  @back_out()
   @selected = 0
   @marked = Set()
-  @proposed = none
-  @suggestion_row = none
-  @lookup = none
 }

@@ -8,16 +8,14 @@ pub fn show(edit browser: Browser, book: Classification) {
   ui.label(" Heard: {browser.inquiry.search.typed}")
   ui.column(height: :fill, gap: 1, padding: (1, 1), () => {
     ui.panel("Which code?", () => {
-      if edit browser.lookup is some(lookup) and ui.text_input("code", edit lookup.draft) {
+      if browser.edit_code((edit draft) => ui.text_input("code", edit draft)) {
         browser.submit_code(book)
       }
     })
 
     ui.text("Type a code or a group's code, and press Enter to add it to the matches.")
-    if browser.lookup?.unknown is some(code) {
+    if browser.screen is :lookup(asked) and asked.unknown is some(code) {
       ui.text("No code {code}", style: Style { color: :yellow })
     }
   })
-
-  if ui.is_pressed(:escape, help: "back") { browser.lookup = none }
 }

@@ -25,13 +25,12 @@ pub fn show_list(edit browser: Browser, book: Classification, selected: Size) {
   found = browser.inquiry.search
   ui.label(" Heard: {found.typed}")
   ui.panel("What did they mean?", padding: (1, 0), () => {
-    browser.suggestion_row = ui.list("suggestions", found.suggestions.size, selected, row => {
+    browser.select_suggestion(ui.list("suggestions", found.suggestions.size, selected, row => {
       ui.styled_text(describe(found.suggestions[row], book), wraps: false)
-    })
+    }))
   })
 
   if ui.is_pressed(:enter, help: "take") { browser.take_suggestion(book, selected) }
-  if ui.is_pressed(:escape, help: "back") { browser.suggestion_row = none }
 }
 
 // This goes above a record that's waiting to be confirmed.

@@ -16,12 +16,6 @@ pub fn show(edit state: App, book: Classification) {
     region_screen(edit state, book, row)
   } else if state.browser is none or state.is_rewording {
     words_screen(edit state, book)
-  } else if state.browser?.proposed is some(finished) {
-    record_screen(edit state, book, finished)
-  } else if edit state.browser is some(current) and current.suggestion_row is some(row) {
-    suggestion_view.show_list(edit current, book, row)
-  } else if edit state.browser is some(current) and current.lookup is not none {
-    lookup_view.show(edit current, book)
   } else {
     browser_screen(edit state, book)
   }
@@ -71,9 +65,20 @@ fn words_screen(edit state: App, book: Classification) {
 }
 
 fn browser_screen(edit state: App, book: Classification) {
-  if edit state.browser is some(current) { browser_view.show(edit current, book) }
-  if ui.is_pressed(:char('e'), help: "edit words") { state.start_rewording() }
-  if ui.is_pressed(:char('n'), help: "next person") { state.start_next_person() }
+  edit current = state.browser else return
+  match current.screen {
+    :candidates => {
+      browser_view.show(edit current, book)
+      if ui.is_pressed(:char('e'), help: "edit words") { state.start_rewording() }
+      if ui.is_pressed(:char('n'), help: "next person") { state.start_next_person() }
+      return
+    }
+    :proposal(finished) => record_screen(edit state, book, finished)
+    :suggestions(row) => suggestion_view.show_list(edit current, book, row)
+    :lookup(_) => lookup_view.show(edit current, book)
+  }
+
+  if ui.is_pressed(:escape, help: "back") { state.back_out() }
 }
 
 fn record_screen(edit state: App, book: Classification, finished: Record) {
@@ -86,9 +91,5 @@ fn record_screen(edit state: App, book: Classification, finished: Record) {
   if ui.is_pressed(:char('p'), help: "print") {
     state.confirm()
     ui.quit()
-  }
-
-  if ui.is_pressed(:escape, help: "back") and edit state.browser is some(current) {
-    current.back_out()
   }
 }

@@ -79,7 +79,7 @@ test "whatever she presses, a record has her first words and is complete only fo
   for choice in choices.first_items(40) {
     _ = visit.press_any(choice, avoided: ['n', 'p'])
     expect visit.state.confirmed is none
-    finished = visit.state.browser?.proposed else continue
+    some(:proposal(finished)) = visit.state.browser?.screen else continue
     lines = record.text(finished, visit.book).lines().map(line => Text(line))
     expect lines[2] == "Words:   Fisher, for the FAMILY"
     expect lines[5] == `  1. Searched for "Fisher, for the FAMILY"`
