@@ -7,6 +7,7 @@ import ./comparison_view
 import ./inquiry { Inquiry, Record }
 import ./notes { Note }
 import ./record
+import ./row_budget { RowBudget }
 import ./search { Search }
 import ./suggestion_view
 import ./tree { Id }
@@ -16,17 +17,18 @@ const recommended = Style { color: :green }
 const warning = Style { color: :yellow }
 
 pub fn show(edit browser: Browser, book: Classification) {
-  // A note gets at most a seventh of the rows, to leave room for the candidates and the features.
-  ui.with_size((_, rows) => show_with(edit browser, book, note_rows: max(rows / 7, 1)))
+  ui.with_size((_, rows) => show_in_rows(edit browser, book, rows))
 }
 
-fn show_with(edit browser: Browser, book: Classification, note_rows: Size) {
+fn show_in_rows(edit browser: Browser, book: Classification, rows: Int) {
+  found = browser.inquiry.search
+  budget = RowBudget(rows, found.value)
   heard_words(browser.inquiry)
-  suggestion_view.summary(browser.inquiry.search.value, book, unused_rows: max(note_rows - 1, 1))
-  candidate_list(edit browser, book)
+  suggestion_view.summary(found.value, book, budget.unused_rows)
+  candidate_list(edit browser, book, budget.list_share)
   if browser.selected_code() is some(code) {
-    selection_details(browser.inquiry.search.value, book, code, note_rows)
-    comparison_view.show(browser, book)
+    selection_details(found.value, book, code, budget)
+    comparison_view.show(browser, book, budget.comparison_share)
   }
 
   if browser.fallback(book) is some(finished) {
@@ -63,7 +65,7 @@ fn labeled(label: Str, content: Run) {
   ui.styled_text([Run { text: label, style: dim }, content], wraps: false)
 }
 
-fn candidate_list(edit browser: Browser, book: Classification) {
+fn candidate_list(edit browser: Browser, book: Classification, share: u16) {
   count = browser.inquiry.candidates.size
   title = if browser.inquiry.group is some(group) {
     book.tree.name(group)
@@ -71,8 +73,6 @@ fn candidate_list(edit browser: Browser, book: Classification) {
     count.with_noun("candidate", "candidates")
   }
 
-  found = browser.inquiry.search
-  share = list_share(found.notes.size, has_unused: not found.unused.is_empty())
   ui.panel(title, height: :weighted(share), () => {
     if count == 0 {
       return ui.text("Nothing in the index has these words. Try others, or browse from the top.")
@@ -82,16 +82,6 @@ fn candidate_list(edit browser: Browser, book: Classification) {
       candidate_row(browser, book, browser.inquiry.candidates[row])
     })
   })
-}
-
-// Notes and unused words take up rows, so the list then needs a larger share of what's left to
-// show three candidates on a terminal of 24.
-table list_share(note_count: Size, has_unused: Bool) -> u16 {
-  0 | _     => 2
-  1 | false => 2
-  1 | true  => 3
-  _ | false => 3
-  _ | true  => 4
 }
 
 fn candidate_row(browser: Browser, book: Classification, code: Id) {
@@ -121,15 +111,15 @@ fn reason(current: Inquiry, book: Classification, code: Id) -> Run {
   Run { text: if current.added.has(code) { "  added by code" } else { "" }, style: dim }
 }
 
-fn selection_details(found: Search, book: Classification, code: Id, note_rows: Size) {
+fn selection_details(found: Search, book: Classification, code: Id, budget: RowBudget) {
   ui.column(padding: (1, 0), () => {
     groups =
       book.tree.lineage(book.tree.categories[code].parent).map(group => book.tree.name(group))
     ui.label(if groups.is_empty() { "A top group" } else { "In {groups.join(" ‹ ")}" }, style: dim)
 
     (sending, excluding) = (found.note_sending_to(code), found.notes_excluding(book, code))
-    makes_room = sending is not none and not excluding.is_empty() and not found.unused.is_empty()
-    max_rows = if makes_room { max(note_rows - 1, 1) } else { note_rows }
+    has_pair = sending is not none and not excluding.is_empty()
+    max_rows = if has_pair { budget.paired_note_rows } else { budget.lone_note_rows }
     if sending is some(note) { show_note(note, book, recommended, max_rows) }
 
     disputed = excluding.first_where(note => note.is_contradicted(book.tree, found.notes, code))

@@ -15,8 +15,8 @@ const margins = 5
 // The candidates that fit on the screen.
 data Columns { codes: List<Id>, selected: Id?, width: Size }
 
-pub fn show(browser: Browser, book: Classification) {
-  ui.with_size(height: :weighted(3), (screen_width, _) => {
+pub fn show(browser: Browser, book: Classification, share: u16) {
+  ui.with_size(height: :weighted(share), (screen_width, _) => {
     compared = browser.compared()
     room = screen_width - margins - name_width
     count = min(max(room / (narrowest_column + gap), 2), compared.size)
