@@ -9,12 +9,11 @@ import ./notes { Note }
 import ./record
 import ./row_budget { RowBudget }
 import ./search { Search }
+import ./styles { bold, dim, warning }
 import ./suggestion_view
 import ./tree { Id }
 
-const dim = Style { dim: true }
 const recommended = Style { color: :green }
-const warning = Style { color: :yellow }
 
 pub fn show(edit browser: Browser, book: Classification) {
   ui.with_size((_, rows) => show_in_rows(edit browser, book, rows))
@@ -53,7 +52,7 @@ fn show_in_rows(edit browser: Browser, book: Classification, rows: Int) {
 }
 
 fn heard_words(current: Inquiry) {
-  labeled(" Heard: ", Run { text: current.search.typed, style: Style { bold: true } })
+  labeled(" Heard: ", Run { text: current.search.typed, style: bold })
   meanings =
     current.search.synonyms.map(synonym => "{synonym.local.text} = {synonym.standard.text}")
   if not meanings.is_empty() {
@@ -142,7 +141,7 @@ fn fallback_line(browser: Browser, book: Classification, finished: Record) {
   ui.styled_text(
     [
       Run { text: " {question} " },
-      Run { text: "u", style: Style { bold: true } },
+      Run { text: "u", style: bold },
       Run { text: " gives an incomplete record: " },
       Run { text: record.code_name(finished, book), style: warning },
     ],

@@ -3,6 +3,7 @@ import extra/term_ui as ui
 import extra/tui { Style }
 import ./app { Browser }
 import ./classification { Classification }
+import ./styles { dim }
 import ./tree { Id }
 
 const name_width = 10
@@ -86,7 +87,7 @@ fn feature_rows(columns: Columns, book: Classification) {
 
 fn table_row(name: Str, cells: fn()) {
   ui.row(gap: gap, () => {
-    ui.text(name, style: Style { dim: true }, width: :fixed(name_width))
+    ui.text(name, style: dim, width: :fixed(name_width))
     cells()
   })
 }

@@ -1,8 +1,8 @@
 // The screen that asks for a code to add to the matches.
 import extra/term_ui as ui
-import extra/tui { Style }
 import ./app { Browser }
 import ./classification { Classification }
+import ./styles { warning }
 
 pub fn show(edit browser: Browser, book: Classification) {
   ui.label(" Heard: {browser.inquiry.search.typed}")
@@ -15,7 +15,7 @@ pub fn show(edit browser: Browser, book: Classification) {
 
     ui.text("Type a code or a group's code, and press Enter to add it to the matches.")
     if browser.screen is :lookup(asked) and asked.unknown is some(code) {
-      ui.text("No code {code}", style: Style { color: :yellow })
+      ui.text("No code {code}", style: warning)
     }
   })
 }

@@ -1,13 +1,11 @@
 // Unused words, and the suggestions for them.
 import extra/term_ui as ui
-import extra/tui { Run, Style }
+import extra/tui { Run }
 import ./app { Browser }
 import ./classification { Classification }
 import ./search { Search }
+import ./styles { bold, warning }
 import ./suggestions { Suggestion }
-
-const bold = Style { bold: true }
-const warning = Style { color: :yellow }
 
 // This goes above the candidates.
 pub fn summary(found: Search, book: Classification, unused_rows: Size) {
