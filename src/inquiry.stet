@@ -125,12 +125,9 @@ pub fn Inquiry.correct(edit self, book: Classification, taken: Suggestion) {
   claim identical(@search, Inquiry.new(book, @search.typed, old @search.region).search)
   claim @candidates == Inquiry.new(book, @search.typed, old @search.region).candidates
 
-  @search = Frozen.of(search.run(book, taken.applied_to(@search.typed), @search.region))
-  @added = []
-  @group = none
-  @candidates = offer_matches(book, @search.value, @added)
-  @route.push(:corrected(taken))
-  @route.push(:searched(@search))
+  // A route may never end with a correction, so that step goes in once its search is there.
+  @search_again(book, taken.applied_to(@search.typed), @search.region)
+  @route.insert(@route.size - 1, :corrected(taken))
 }
 
 pub fn Inquiry.look_up(edit self, book: Classification, code: Id) {

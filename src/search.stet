@@ -50,11 +50,9 @@ pub fn run(book: Classification, typed: Str, region: Region?) -> Search {
     if note.matches(words.split(typed)) { result.notes.has(note) }
   }
 
-  typed_words = words.split(typed)
-  applied = book.synonyms.applied_to(typed_words, region)
-  heard = synonyms.with_meanings(typed_words, applied)
-  matched = book.notes.filter(note => note.matches(heard))
   local_names = book.synonyms.in_region(region)
+  heard = synonyms.hear(words.split(typed), local_names)
+  matched = book.notes.filter(note => note.matches(heard.words))
   sources = Sources {
     indexed: book.index.vocabulary,
     notes: book.notes,
@@ -62,12 +60,12 @@ pub fn run(book: Classification, typed: Str, region: Region?) -> Search {
     fillers: book.fillers,
   }
 
-  unused = unused_words(typed, sources, applied, matched)
+  unused = unused_words(typed, sources, heard.applied, matched)
   Search {
     typed,
     region,
-    synonyms: applied,
-    matches: book.index.find(heard),
+    synonyms: heard.applied,
+    matches: book.index.find(heard.words),
     notes: matched,
     unused,
     suggestions: suggestions.find(typed, unused, sources),

@@ -53,21 +53,16 @@ fn suggest(text: Str, typed: Str, choices: [Near], sources: Sources) -> List<Sug
   // A word may have hundreds of choices, so each is tried only on what any of them could call on.
   in_reach = Set.of(words.split(text) + choices.map(near => text_search.fold(near.spelling)))
   local_names = sources.local_names.filter(name => name.local.words.all(word => in_reach.has(word)))
-  heard = heard_in(text, local_names)
+  heard = synonyms.hear(words.split(text), local_names).words
   new_notes = notes_in_reach(sources.notes, synonyms.with_meanings(in_reach.keys(), local_names))
     .filter(note => not note.matches(heard))
 
   pieces = words.around(text, typed)
   choices.map(near => {
-    corrected = heard_in(pieces.join(near.spelling), local_names)
+    corrected = synonyms.hear(words.split(pieces.join(near.spelling)), local_names).words
     destination = new_notes.first_where(note => note.matches(corrected))?.destination
     Suggestion { typed, meant: near.spelling, slips: near.slips, destination }
   })
-}
-
-fn heard_in(text: Str, local_names: [Synonym]) -> List<Text> {
-  typed = words.split(text)
-  synonyms.with_meanings(typed, local_names.filter(name => name.is_said_in(typed)))
 }
 
 // Returns at least the notes that these words match, quickly even if there are many of both.

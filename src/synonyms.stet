@@ -91,24 +91,11 @@ pub spec fn Synonyms.of_region(self, region: Region?) -> [Synonym] {
   @all.filter(synonym => synonym.region == region)
 }
 
+// With no region there are none.
 pub fn Synonyms.in_region(self, region: Region?) -> List<Synonym> {
   claim identical(result, @of_region(region))
 
   @all.filter(synonym => synonym.region == region)
-}
-
-// Returns the synonyms that some typed words call on. With no region there are none.
-pub fn Synonyms.applied_to(self, typed: [Text], region: Region?) -> List<Synonym> {
-  claim identical(result, @of_region(region).filter(synonym => synonym.is_said_in(typed)))
-  claim every synonym in result {
-    synonym.region == region and @all.has(synonym) and synonym.is_said_in(typed)
-  }
-
-  claim every synonym in @all {
-    if synonym.region == region and synonym.is_said_in(typed) { result.has(synonym) }
-  }
-
-  @all.filter(synonym => synonym.region == region and synonym.is_said_in(typed))
 }
 
 // The typed words, and the meaning of each of the region's local names that's among them.
@@ -118,18 +105,20 @@ pub spec fn Synonyms.heard(self, typed: [Text], region: Region?) -> [Text] {
     .flat_map(synonym => synonym.standard.words)
 }
 
+// The local names that some typed words call on, and all the words to look up.
+pub data Heard { applied: List<Synonym>, words: List<Text> }
+
+pub fn hear(typed: [Text], local_names: [Synonym]) -> Heard {
+  claim identical(result.applied, local_names.filter(synonym => synonym.is_said_in(typed)))
+
+  applied = local_names.filter(synonym => synonym.is_said_in(typed))
+  Heard { words: with_meanings(typed, applied), applied }
+}
+
 // Returns the words to look up. A synonym adds to what was typed and doesn't replace it, since the
 // speaker may have meant the word in its usual sense.
 pub fn with_meanings(typed: [Text], applied: [Synonym]) -> List<Text> {
   claim result == typed + applied.flat_map(synonym => synonym.standard.words)
-  claim every word in typed { result.has(word) }
-  claim every synonym in applied {
-    every word in synonym.standard.words { result.has(word) }
-  }
-
-  claim every word in result {
-    typed.has(word) or any synonym in applied { synonym.standard.words.has(word) }
-  }
 
   var heard = copy typed
   for synonym in applied { heard.extend(synonym.standard.words) }

@@ -4,8 +4,7 @@ fn synonyms_of(rows: Str) -> Synonyms { parse("region,local,standard\n{rows}") }
 
 fn heard(typed: Str, region: Region?) -> Text {
   known = synonyms_of("Hills,moço de convés,deck hand\nDelta,moço,porter\nHILLS,hand,laborer\n")
-  typed_words = words.split(typed)
-  with_meanings(typed_words, known.applied_to(typed_words, region)).join(" ")
+  hear(words.split(typed), known.in_region(region)).words.join(" ")
 }
 
 test "a synonym applies only in its own region" {
@@ -73,7 +72,7 @@ test "all of a region's synonyms apply in it, or the row that respells it is ref
     first = names.first_where(name => name.place == asked.place)
     expect region == first.map(name => unicode.words(name.written).join(" "))
 
-    applied = known.applied_to(typed, region)
+    applied = hear(typed, known.in_region(region)).applied
     for at, name in names {
       expect applied.any(each => each.local.text == "local{at}") == (name.place == asked.place)
     }
