@@ -5,47 +5,11 @@ import ./sample
 import ./search
 import ./sheet { Mistake }
 
-test "damage at the start, the middle or the end of any file is refused with its line" {
-  (file, _) = sample.files[each(0..sample.files.size)]
-  lines = sample.lines(file)
-  line = each(1, 2, lines.size / 2, lines.size)
-  damage = each(concat([[0xe9]]), concat(["a\"b"]), concat(["\ra"]))
-  expect sample.load_with(file, :line(line, concat([lines[line - 1], damage]))) fails Mistake(at)
-    and at.file == file
-    and at.line == line
-}
-
-test "a last row with a cell that's blank or one too many is refused, and not skipped" {
-  (file, _) = sample.files[each(0..sample.files.size)]
-  lines = sample.lines(file)
-  var cells = lines[lines.size - 1].split(',').map(cell => Text(cell))
-  column = each(0..=cells.size)
-
-  // A blank parent makes a top group, and a row that's all blank is no row.
-  if (file == "codes.csv" and column == 1) or (cells.size == 1 and column == 0) { return }
-  if column == cells.size { cells.push("extra") } else { cells[column] = " " }
-  expect sample.load_with(file, :line(lines.size, cells.join(","))) fails Mistake(at)
-    and at.file == file
-    and at.line == lines.size
-}
-
-test "a code that isn't in the tree is refused wherever it's named" {
-  (file, row) = each(
-    ("codes.csv", "1,404,Title"),
-    ("index.csv", "phrase,404"),
-    ("notes.csv", "404,words,6,Why."),
-    ("notes.csv", "6,words,404,Why."),
-    ("features.csv", "404,Where,Docks"),
-  )
-
-  last = sample.lines(file).size
-  expect sample.load_with(file, :line(last, row)) fails Mistake(at)
-    and at == Mistake { file, line: last, message: "there's no code 404" }
-}
-
 fn sample_rows(file: Str) -> List<List<Text>> {
   copy csv.rows(sample.read_file(file).utf8_lossy(), ',')[1..]
 }
+
+// Rows and cells.
 
 test "every row of the sample takes effect" {
   book = sample.load()
@@ -72,51 +36,28 @@ test "every row of the sample takes effect" {
   for row in sample_rows("fillers.csv") { expect search.run(book, row[0], none).codes() == [] }
 }
 
-test "a * that doesn't end a phrase's word is refused, and isn't read as something else" {
-  (file, row) = each(
-    ("notes.csv", "835,paddl* *man,9331,Why."),
-    ("index.csv", "sell *fish,5211"),
-    ("fillers.csv", "work*"),
-  )
-
-  expect sample.load_with(file, :line(2, row)) fails Mistake(at)
+test "damage at the start, the middle or the end of any file is refused with its line" {
+  (file, _) = sample.files[each(0..sample.files.size)]
+  lines = sample.lines(file)
+  line = each(1, 2, lines.size / 2, lines.size)
+  damage = each(concat([[0xe9]]), concat(["a\"b"]), concat(["\ra"]))
+  expect sample.load_with(file, :line(line, concat([lines[line - 1], damage]))) fails Mistake(at)
     and at.file == file
-    and at.line == 2
+    and at.line == line
 }
 
-test "a * is accepted just where it makes a stem, in every column of words" {
-  (file, before, after, has_stems) = each(
-    ("index.csv", "", ",5211", true),
-    ("notes.csv", "622,", ",5211,Why.", true),
-    ("synonyms.csv", "Lakes,", ",seller", false),
-    ("synonyms.csv", "Lakes,feirante,", "", false),
-    ("fillers.csv", "", "", false),
-  )
+test "a last row with a cell that's blank or one too many is refused, and not skipped" {
+  (file, _) = sample.files[each(0..sample.files.size)]
+  lines = sample.lines(file)
+  var cells = lines[lines.size - 1].split(',').map(cell => Text(cell))
+  column = each(0..=cells.size)
 
-  chars = "açaí (cut) net*".char_list()
-  at = each(0..=chars.size)
-  cell = (chars[..at] + ['*'] + chars[at..]).map(char => "{char}").join("")
-  row = "{before}{cell}{after}"
-
-  // These are the ends of "açaí" and "cut". The last word has its star already.
-  if has_stems and at is 4 | 9 {
-    expect sample.load_with(file, :line(2, row)) succeeds
-  } else {
-    expect sample.load_with(file, :line(2, row)) fails Mistake(found)
-      and found.file == file
-      and found.line == 2
-  }
-}
-
-test "two ditto marks are refused at the first, and don't swallow the rows between them" {
-  var lines = sample.lines("notes.csv")
-  lines[2] = `622,fish* to eat,6340,"`
-  lines[7] = `61,grow* for the family,6310,"`
-  expect sample.load_with("notes.csv", :whole_text(lines.join("\n"))) fails Mistake {
-    file: "notes.csv",
-    line: 3,
-    ..,
-  }
+  // A blank parent makes a top group, and a row that's all blank is no row.
+  if (file == "codes.csv" and column == 1) or (cells.size == 1 and column == 0) { return }
+  if column == cells.size { cells.push("extra") } else { cells[column] = " " }
+  expect sample.load_with(file, :line(lines.size, cells.join(","))) fails Mistake(at)
+    and at.file == file
+    and at.line == lines.size
 }
 
 test "a quoted cell may have commas and doubled quotes, but no line break" {
@@ -136,35 +77,30 @@ test "a quoted cell may have commas and doubled quotes, but no line break" {
   }
 }
 
-test "a region that's spelled with other accents or punctuation is refused, and not split in two" {
-  expect sample.load_with(
-    "synonyms.csv",
-    :more_rows("Solimões,varejador,paddler\nSolimoes,juticultor,grows jute\n"),
-  ) fails Mistake(at)
-    and (at.file, at.line) == ("synonyms.csv", 20)
-    and at.message.contains("\"Solimões\"")
-    and at.message.contains("\"Solimoes\"")
+test "a code that isn't in the tree is refused wherever it's named" {
+  (file, row) = each(
+    ("codes.csv", "1,404,Title"),
+    ("index.csv", "phrase,404"),
+    ("notes.csv", "404,words,6,Why."),
+    ("notes.csv", "6,words,404,Why."),
+    ("features.csv", "404,Where,Docks"),
+  )
 
-  expect sample.load_with(
-    "synonyms.csv",
-    :more_rows("Upper-River,juticultor,grows jute\n"),
-  ) fails Mistake { line: 19, .. }
+  last = sample.lines(file).size
+  expect sample.load_with(file, :line(last, row)) fails Mistake(at)
+    and at == Mistake { file, line: last, message: "there's no code 404" }
 }
 
-test "a region that's spelled with other case or spacing is the same one" {
-  book = sample.load_with("synonyms.csv", :more_rows("upper  river,juticultor,grows jute\n"))
-  expect book.synonyms.regions == ["Upper River", "Estuary", "Lakes"]
-  expect sample.offered_for(book, "juticultor", "Upper River").words().first() == "6111"
-}
+// Ditto marks.
 
-test "a ditto mark or a dash isn't a region, but a number or a name in any script is" {
-  mark = each(`""""`, "”", "\u{3003}", "''", "-")
-  expect sample.load_with("synonyms.csv", :line(16, "{mark},arpoador,harpooner")) fails Mistake(at)
-    and (at.file, at.line) == ("synonyms.csv", 16)
-
-  for region in ["7", "Λίμνες", "ditto"] {
-    book = sample.load_with("synonyms.csv", :line(16, "{region},arpoador,harpooner"))
-    expect sample.offered_for(book, "arpoador", region) == "6222"
+test "two ditto marks are refused at the first, and don't swallow the rows between them" {
+  var lines = sample.lines("notes.csv")
+  lines[2] = `622,fish* to eat,6340,"`
+  lines[7] = `61,grow* for the family,6310,"`
+  expect sample.load_with("notes.csv", :whole_text(lines.join("\n"))) fails Mistake {
+    file: "notes.csv",
+    line: 3,
+    ..,
   }
 }
 
@@ -207,6 +143,40 @@ test "any run of quote or ditto marks is refused at its line, in every column of
     and at.line == line
 }
 
+// Regions.
+
+test "a region that's spelled with other accents or punctuation is refused, and not split in two" {
+  expect sample.load_with(
+    "synonyms.csv",
+    :more_rows("Solimões,varejador,paddler\nSolimoes,juticultor,grows jute\n"),
+  ) fails Mistake(at)
+    and (at.file, at.line) == ("synonyms.csv", 20)
+    and at.message.contains("\"Solimões\"")
+    and at.message.contains("\"Solimoes\"")
+
+  expect sample.load_with(
+    "synonyms.csv",
+    :more_rows("Upper-River,juticultor,grows jute\n"),
+  ) fails Mistake { line: 19, .. }
+}
+
+test "a region that's spelled with other case or spacing is the same one" {
+  book = sample.load_with("synonyms.csv", :more_rows("upper  river,juticultor,grows jute\n"))
+  expect book.synonyms.regions == ["Upper River", "Estuary", "Lakes"]
+  expect sample.offered_for(book, "juticultor", "Upper River").words().first() == "6111"
+}
+
+test "a ditto mark or a dash isn't a region, but a number or a name in any script is" {
+  mark = each(`""""`, "”", "\u{3003}", "''", "-")
+  expect sample.load_with("synonyms.csv", :line(16, "{mark},arpoador,harpooner")) fails Mistake(at)
+    and (at.file, at.line) == ("synonyms.csv", 16)
+
+  for region in ["7", "Λίμνες", "ditto"] {
+    book = sample.load_with("synonyms.csv", :line(16, "{region},arpoador,harpooner"))
+    expect sample.offered_for(book, "arpoador", region) == "6222"
+  }
+}
+
 table Sign   | written: Str | is_letter_or_digit: Bool {
   latin      | "x"          | true
   greek      | "λ"          | true
@@ -231,6 +201,44 @@ test "a region loads just if it has a letter or a digit, and its local name then
   } else {
     expect sample.load_with("synonyms.csv", :cell(16, 0, name)) fails Mistake(at)
       and (at.file, at.line) == ("synonyms.csv", 16)
+  }
+}
+
+// Stars.
+
+test "a * that doesn't end a phrase's word is refused, and isn't read as something else" {
+  (file, row) = each(
+    ("notes.csv", "835,paddl* *man,9331,Why."),
+    ("index.csv", "sell *fish,5211"),
+    ("fillers.csv", "work*"),
+  )
+
+  expect sample.load_with(file, :line(2, row)) fails Mistake(at)
+    and at.file == file
+    and at.line == 2
+}
+
+test "a * is accepted just where it makes a stem, in every column of words" {
+  (file, before, after, has_stems) = each(
+    ("index.csv", "", ",5211", true),
+    ("notes.csv", "622,", ",5211,Why.", true),
+    ("synonyms.csv", "Lakes,", ",seller", false),
+    ("synonyms.csv", "Lakes,feirante,", "", false),
+    ("fillers.csv", "", "", false),
+  )
+
+  chars = "açaí (cut) net*".char_list()
+  at = each(0..=chars.size)
+  cell = (chars[..at] + ['*'] + chars[at..]).map(char => "{char}").join("")
+  row = "{before}{cell}{after}"
+
+  // These are the ends of "açaí" and "cut". The last word has its star already.
+  if has_stems and at is 4 | 9 {
+    expect sample.load_with(file, :line(2, row)) succeeds
+  } else {
+    expect sample.load_with(file, :line(2, row)) fails Mistake(found)
+      and found.file == file
+      and found.line == 2
   }
 }
 
