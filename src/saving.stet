@@ -27,8 +27,10 @@ pub fn save(finished: Record, book: Classification, records: Path?) {
 
   claim write_despite_signal.calls.size <= 1
   claim never uses Stdout except [write_despite_signal]
-  claim never uses backlog.Unsent except [backlog.send, tty.make_way_for_error]
   claim if succeeds and records is none { write_despite_signal returned _ }
+
+  // The record can't reach the terminal a second time by way of the screen's backlog.
+  claim never uses backlog.Unsent except [backlog.send, tty.make_way_for_error]
 
   claim before io.open_appender(path, _, _, _) {
     records is some(wanted) and identical(path, wanted)
