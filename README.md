@@ -6,7 +6,7 @@ You type what you heard, and it lists the codes that might fit, with their diffe
 ## Coding your first person
 This example uses the classification in sample/, which is made up and isn't for real coding.
 
-1. Build the finder from the top of this project. You need Stet's toolchain, and it takes a few minutes.
+1. Build the finder from the top of this project. You need Stet's toolchain, and the first build can take a few minutes.
 
        stet release
 
